@@ -1,0 +1,28 @@
+# Notes
+
+## Open questions
+1. **Is a relisting at the same price news to someone who never heard of the home?** SPEC.md says
+   without exception that it isn't news, so nobody hears, even if their search is newer than the
+   first listing. They hear at the next cut, or at a relisting at another price.
+2. **Is a price rise ever news?** SPEC.md names only new homes, cuts and relistings. So nobody hears
+   of a rise, even one that lifts a home over the bottom of their price range.
+3. **Should the older module have bugs?** SPEC.md gives it none, so it follows the same rules by
+   its own method, and any difference is a real finding. Faults can be switched on in it, to show
+   what a report looks like and that the comparison notices them.
+
+## Rules that must always hold
+1. I get at most one notice per change, however many of my searches match.
+2. I don't hear about a home that's relisted at the same price, however its address is spelled.
+3. Once I've been told about a home, I hear again only at a price below the lowest I was told.
+4. I never miss news about a home that fits one of my saved searches.
+5. I never hear about a home that fits none of my saved searches.
+6. The comparison never hides a missing or extra notice, and never makes one up.
+
+## Other rules
+- "The same price" is the price that was last asked for the home, under any listing.
+- A relisting at another price is judged like a cut: it's news to those who were never told about
+  the home, and to those who were only told higher prices.
+- A cut is a price below that listing's own previous price. It's news to someone who was never told.
+- What a person was told is kept for good, even if the home is withdrawn or they drop the search.
+- Saving a search sends nothing about the homes that are already listed.
+- A home can have several listings at once. Each one after its first counts as a relisting.
