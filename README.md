@@ -1,0 +1,2 @@
+# Homes Worth Another Notice
+Compares an older saved-search matcher, written in Go, with its indexed replacement.

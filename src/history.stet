@@ -1,0 +1,91 @@
+// A listing history as it's written: one event on each line, oldest first.
+
+pub type Price = Int where it >= 0
+
+// A search as its owner typed it. Both ends of its price range are included.
+pub data SavedSearch { id: Text, person: Text, area: Text, low: Price, high: Price? }
+pub data NewListing { id: Text, price: Price, address: Text }
+
+pub type Event =
+  | save(SavedSearch)
+  | drop(search: Text)
+  | list(NewListing)
+  | reprice(listing: Text, price: Price)
+  | withdraw(listing: Text)
+
+pub data Line { number: Int, event: Event }
+pub data BadLine { number: Int, problem: Text }
+
+// Returns the event as a line of a history.
+pub fn Event.line(self) -> Text {
+  match self {
+    :save(search) => {
+      high = if search.high is some(price) { "{price}" } else { "" }
+      "save {search.id} {search.person} {search.low}-{high} {search.area}"
+    }
+    :drop(id) => "drop {id}"
+    :list(listing) => "list {listing.id} {listing.price} {listing.address}"
+    :reprice(id, price) => "reprice {id} {price}"
+    :withdraw(id) => "withdraw {id}"
+  }
+}
+
+// Blank lines and lines that begin with # are skipped, but they count in the line numbers.
+pub fn parse(text: Str) -> List<Line> {
+  var lines = List<Line>()
+  for index, line in text.lines() {
+    if line.is_blank() or line.trim_start().starts_with("#") { continue }
+    number = index + 1
+    event = parse_event(line) catch e { fail BadLine { number, problem: e.problem } }
+    lines.push(Line { number, event })
+  }
+
+  lines
+}
+
+type Malformed { problem: Text }
+
+fn parse_event(line: Str) -> Event {
+  words = line.words().list()
+  match words {
+    ["save", id, person, range, _, ..] => {
+      (low, high) = parse_range(range)
+      :save(SavedSearch { id, person, area: words[4..].join(" "), low, high })
+    }
+    ["drop", id] => :drop(id)
+    ["list", id, price, _, ..] =>
+      :list(NewListing { id, price: parse_price(price), address: words[3..].join(" ") })
+    ["reprice", id, price] => :reprice(id, parse_price(price))
+    ["withdraw", id] => :withdraw(id)
+    else => fail Malformed { problem: "expected {expected_form(words[0])}" }
+  }
+}
+
+table expected_form(verb: Str) -> Str {
+  "save"     => "save SEARCH PERSON LOW-HIGH AREA"
+  "drop"     => "drop SEARCH"
+  "list"     => "list LISTING PRICE ADDRESS"
+  "reprice"  => "reprice LISTING PRICE"
+  "withdraw" => "withdraw LISTING"
+  else       => "save, drop, list, reprice or withdraw"
+}
+
+fn parse_price(word: Str) -> Price {
+  word.parse_digits(10)
+    else fail Malformed { problem: "{word} isn't a price: write digits alone, as in 250000" }
+}
+
+// Either end of a range may be left out.
+fn parse_range(word: Str) -> (Price, Price?) {
+  (from, some(to)) = word.cut('-')
+    else fail Malformed { problem: "{word} isn't a price range, such as 200000-250000" }
+  low = if from.is_empty() { 0 } else { parse_price(from) }
+  if to.is_empty() { return (low, none) }
+
+  high = parse_price(to)
+  if high < low {
+    fail Malformed { problem: "the range {word} ends below its start" }
+  }
+
+  (low, high)
+}

@@ -1,0 +1,44 @@
+fn problem_in(text: Str) -> Text {
+  _ = parse(text) catch e { return "{e.number}: {e.problem}" }
+  "none"
+}
+
+test "each kind of event is written as it was read" {
+  line = each(
+    "save s1 ann 200000-320000 St Albans",
+    "save s2 bo 0- Oakfield",
+    "drop s1",
+    "list L1 300000 Flat 2, 14 Elm Street, Oakfield",
+    "reprice L1 9223372036854775807",
+    "withdraw L1",
+  )
+  expect parse(line).map(parsed => parsed.event.line()) == [line]
+}
+
+test "a range may leave out either end" {
+  expect parse_range("-5") == (0, 5)
+  expect parse_range("5-") == (5, none)
+  expect parse_range("-") == (0, none)
+  expect parse_range("5-5") == (5, 5)
+}
+
+test "comments and blank lines are skipped, and keep their numbers" {
+  expect parse("") == []
+  expect parse("# May\r\n\r\n  drop \t s1\r\n") == [Line { number: 3, event: :drop("s1") }]
+}
+
+test "a bad line is refused with its number and what to write" {
+  expect problem_in("\nsell L1") == "2: expected save, drop, list, reprice or withdraw"
+  expect problem_in("save s1 ann 1-2") == "1: expected save SEARCH PERSON LOW-HIGH AREA"
+  expect problem_in("withdraw L1 now") == "1: expected withdraw LISTING"
+  expect problem_in("save s1 ann 5 Oak") == "1: 5 isn't a price range, such as 200000-250000"
+  expect problem_in("save s1 ann 5-4 Oak") == "1: the range 5-4 ends below its start"
+
+  price = each("-1", "250,000", "9223372036854775808")
+  expect problem_in("reprice L1 {price}")
+    == "1: {price} isn't a price: write digits alone, as in 250000"
+}
+
+test "any text is read or refused, without a panic" (verb: u8, rest: Text) {
+  _ = problem_in(["", "save ", "list ", "reprice "][verb % 4] + rest)
+}
