@@ -4,6 +4,8 @@ pub type Price = Int where it >= 0
 
 // A search as its owner typed it. Both ends of its price range are included.
 pub data SavedSearch { id: Text, person: Text, area: Text, low: Price, high: Price? }
+  where low <= (high else low)
+
 pub data NewListing { id: Text, price: Price, address: Text }
 
 pub type Event =

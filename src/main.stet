@@ -5,6 +5,7 @@ import cli
 import io
 import system
 import ./history
+import ./timeline { Step }
 
 // Reads a listing history.
 data Options { file: cli.FileOrDash }
@@ -15,14 +16,14 @@ const exit_trouble: u8 = 2
 
 type NotText {}
 
-fn read_history(file: cli.FileOrDash) -> List<history.Line> {
+fn read_history(file: cli.FileOrDash) -> List<Step> {
   bytes = io.reader_or_stdin(file.path()).read_all()
-  history.parse(bytes.utf8() else fail NotText {})
+  timeline.resolve(history.parse(bytes.utf8() else fail NotText {}))
 }
 
 fn main() -> u8 {
   options = cli.read<Options>("homes") catch e { return cli.report(e) }
-  lines = read_history(options.file) catch e {
+  steps = read_history(options.file) catch e {
     message = match e {
       history.BadLine(bad) => "line {bad.number}: {bad.problem}"
       NotText(_) => "the history isn't UTF-8 text"
@@ -32,6 +33,6 @@ fn main() -> u8 {
     return io.report(exit_trouble, "homes: {system.unquoted_line(message)}")
   }
 
-  Console.print(lines.size.with_noun("event", "events"))
+  Console.print(steps.size.with_noun("event", "events"))
   0
 }

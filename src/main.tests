@@ -9,7 +9,8 @@ fn refusal(message: Str) -> CommandResult {
 
 test "a history is read from standard input" with scenarios {
   with_tool(() => {
-    expect run_command("-", input: "drop a\ndrop b\n") == CommandResult { stdout: "2 events\n" }
+    expect run_command("-", input: "save s a - Oak\ndrop s\n")
+      == CommandResult { stdout: "2 events\n" }
   })
 }
 

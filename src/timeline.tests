@@ -1,0 +1,34 @@
+import ./history
+
+fn actions(text: Str) -> List<Action> { resolve(history.parse(text)).map(step => step.action) }
+
+fn problem_in(text: Str) -> Text {
+  _ = actions(text) catch e { return "{e.number}: {e.problem}" }
+  "none"
+}
+
+test "a listing's events are about its home, and know the price before" {
+  home = Addresses.home("1 Elm Street, Oak")
+  expect actions("list L1 9 1 Elm St, OAK\nreprice L1 7\nreprice L1 8\nwithdraw L1")
+    == [:listed(home, 9), :repriced(home, 9, 7), :repriced(home, 7, 8), :withdrawn(home)]
+}
+
+test "a drop is about the search that was saved" {
+  search = Search { id: "s1", person: "ann", area: "oak", low: 5, high: Int.max_value() }
+  expect actions("save s1 ann 5- Oak\ndrop s1") == [:saved(search), :dropped(search)]
+}
+
+test "an id can be used again only once it's closed" {
+  expect problem_in("save s a - Oak\nsave s b - Oak") == "2: s is already saved"
+  expect problem_in("list L 1 1 A, B\nlist L 1 2 A, B") == "2: L is already listed"
+  expect problem_in("save s a - Oak\ndrop s\nsave s b - Oak") == "none"
+  expect problem_in("list L 1 1 A, B\nwithdraw L\nlist L 1 2 A, B") == "none"
+}
+
+test "an event that couldn't have happened is refused" {
+  expect problem_in("drop s") == "1: s isn't saved"
+  expect problem_in("withdraw L") == "1: L isn't listed"
+  expect problem_in("list L 1 1 A, B\nwithdraw L\nreprice L 2") == "3: L isn't listed"
+  expect problem_in("list L 1 nowhere") == "1: an address ends with a comma and its area"
+  expect problem_in("save s a - ?") == "1: the area has no name"
+}
