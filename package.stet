@@ -5,3 +5,5 @@ limits src/main.stet
   may read args
 
 foreign src/addresses sandboxed
+
+foreign src/older sandboxed

@@ -1,16 +1,22 @@
-// homes FILE
+// homes notices FILE
 //
-// Reads a listing history, and says how many events it has.
+// Prints who hears about each change in a listing history.
 import cli
 import io
+import printf
 import system
 import ./history
+import ./notices { Notice }
+import ./older { OlderMatcher }
 import ./timeline { Step }
 
-// Reads a listing history.
-data Options { file: cli.FileOrDash }
+// Compares an older saved-search matcher with its indexed replacement.
+data Homes { command: Command }
 
-Options is cli.Cli { file as "FILE" }
+type Command =
+  | notices(file: cli.FileOrDash)  // print who hears about each change in a history
+
+Homes is cli.Cli { command as "COMMAND" }
 
 const exit_trouble: u8 = 2
 
@@ -21,18 +27,35 @@ fn read_history(file: cli.FileOrDash) -> List<Step> {
   timeline.resolve(history.parse(bytes.utf8() else fail NotText {}))
 }
 
+// A history can hold anything, and most lines quote from one.
+fn print(line: Str) { Console.print(printf.replace_control_chars(line)) }
+
+fn print_notices(step: Step, take sent: List<Notice>) {
+  sent.sort_by(notice => notice.person[..])
+  for notice in sent { print("line {step.line.number}: {notice.summary()}") }
+}
+
+fn list_notices(steps: [Step]) -> u8 {
+  var older = OlderMatcher.start()
+  for step in steps { print_notices(step, older.apply(step.line.event)) }
+  0
+}
+
+fn run(command: Command) -> u8 {
+  match command {
+    :notices(file) => list_notices(read_history(file))
+  }
+}
+
 fn main() -> u8 {
-  options = cli.read<Options>("homes") catch e { return cli.report(e) }
-  steps = read_history(options.file) catch e {
+  homes = cli.read<Homes>("homes") catch e { return cli.report(e) }
+  run(homes.command) catch e {
     message = match e {
       history.BadLine(bad) => "line {bad.number}: {bad.problem}"
       NotText(_) => "the history isn't UTF-8 text"
       io.Error(error) => "{error}"
     }
 
-    return io.report(exit_trouble, "homes: {system.unquoted_line(message)}")
+    io.report(exit_trouble, "homes: {system.unquoted_line(message)}")
   }
-
-  Console.print(steps.size.with_noun("event", "events"))
-  0
 }

@@ -1,23 +1,42 @@
 // These tests run the real main on a simulated machine.
 import server/scenarios { CommandResult, run_command }
 
-fn with_tool(scene: fn()) { scenarios.run(main, autostart: false, scene) }
+const elm_street: Str = embed "../examples/elm-street.txt"
+
+fn with_tool(scene: fn()) {
+  scenarios.run(main, autostart: false, files: [("elm", elm_street)], scene)
+}
 
 fn refusal(message: Str) -> CommandResult {
   CommandResult { exit_code: 2, stderr: "homes: {message}\n" }
 }
 
-test "a history is read from standard input" with scenarios {
+test "the example's notices" with scenarios {
+  expected = """
+    line 5: ann, new home at 300000
+    line 6: ann, price cut at 290000
+    line 6: bo, price cut at 290000
+    line 17: ann, relisting at 275000
+
+    """
   with_tool(() => {
-    expect run_command("-", input: "save s a - Oak\ndrop s\n")
-      == CommandResult { stdout: "2 events\n" }
+    expect run_command("notices elm") == CommandResult { stdout: expected }
   })
 }
 
-test "a history that can't be read is refused" with scenarios {
+test "a history's control characters don't reach the terminal" with scenarios {
   with_tool(() => {
-    expect run_command("gone") == refusal(`"gone": no such file or folder`)
-    expect run_command("-", input: [0xff]) == refusal("the history isn't UTF-8 text")
-    expect run_command("-", input: "\ndrop") == refusal("line 2: expected drop SEARCH")
+    expect run_command("notices -", input: "save s a\u{1b} - Oak\nlist L 5 1 Elm St, Oak")
+      == CommandResult { stdout: "line 2: a\u{fffd}, new home at 5\n" }
+  })
+}
+
+test "a history that can't be read is refused, before any notice" with scenarios {
+  with_tool(() => {
+    expect run_command("notices gone") == refusal(`"gone": no such file or folder`)
+    expect run_command("notices -", input: [0xff]) == refusal("the history isn't UTF-8 text")
+    expect run_command("notices -", input: "\ndrop") == refusal("line 2: expected drop SEARCH")
+    expect run_command("notices -", input: "{elm_street}withdraw L1")
+      == refusal("line 18: L1 isn't listed")
   })
 }

@@ -1,0 +1,13 @@
+import ./history { Price }
+
+// What happened to the home. It's a relisting if the home has been listed before.
+pub table Kind | label: Str {
+  new_home     | "new home"
+  price_cut    | "price cut"
+  relisting    | "relisting"
+}
+
+// What one person is told about one change.
+pub data Notice { person: Text, kind: Kind, price: Price }
+
+pub fn Notice.summary(self) -> Text { "{@person}, {@kind.label} at {@price}" }
