@@ -1,0 +1,38 @@
+fn search(id: Str, area: Str, low: Price, high: Price) -> Search {
+  Search { id, person: id, area, low, high }
+}
+
+test "every small range is found at just the prices inside it" {
+  var index = Index.new(), searches = List<Search>()
+  for low in 0..20 {
+    for high in low..40 { searches.push(search("{low}-{high}", "oak", low, high)) }
+  }
+
+  for saved in searches { index.add(saved) }
+
+  for price in 0..45 {
+    expected = searches.filter(saved => saved.low <= price <= saved.high).map(saved => saved.person)
+    expect index.hunters("oak", price).sorted() == expected.sorted()
+    expect index.hunters("elm", price) == []
+  }
+}
+
+test "ranges reach the highest price" {
+  top = Int.max_value()
+  var index = Index.new()
+  index.add(search("all", "oak", 0, top))
+  index.add(search("upper", "oak", 1 << 62, top))
+  index.add(search("top", "oak", top, top))
+  expect index.hunters("oak", 0) == ["all"]
+  expect index.hunters("oak", top - 1).sorted() == ["all", "upper"]
+  expect index.hunters("oak", top).sorted() == ["all", "top", "upper"]
+}
+
+test "a search that's removed leaves its twin" {
+  var index = Index.new()
+  first = search("ann", "oak", 1, 9)
+  index.add(first)
+  index.add(Search { ..first, id: "twin" })
+  index.remove(first)
+  expect index.hunters("oak", 5) == ["ann"]
+}
