@@ -1,4 +1,4 @@
-// homes notices FILE
+// homes notices FILE [--older]
 //
 // Prints who hears about each change in a listing history.
 import cli
@@ -6,6 +6,7 @@ import io
 import printf
 import system
 import ./history
+import ./matcher { Matcher }
 import ./notices { Notice }
 import ./older { OlderMatcher }
 import ./timeline { Step }
@@ -14,9 +15,14 @@ import ./timeline { Step }
 data Homes { command: Command }
 
 type Command =
-  | notices(file: cli.FileOrDash)  // print who hears about each change in a history
+  | notices(file: cli.FileOrDash, NoticesOptions)  // print who hears about each change in a history
+
+data NoticesOptions {
+  older: Bool,  // use the older matcher
+}
 
 Homes is cli.Cli { command as "COMMAND" }
+NoticesOptions is cli.Cli
 
 const exit_trouble: u8 = 2
 
@@ -35,15 +41,21 @@ fn print_notices(step: Step, take sent: List<Notice>) {
   for notice in sent { print("line {step.line.number}: {notice.summary()}") }
 }
 
-fn list_notices(steps: [Step]) -> u8 {
-  var older = OlderMatcher.start()
-  for step in steps { print_notices(step, older.apply(step.line.event)) }
+fn list_notices(steps: [Step], options: NoticesOptions) -> u8 {
+  if options.older {
+    var older = OlderMatcher.start()
+    for step in steps { print_notices(step, older.apply(step.line.event)) }
+  } else {
+    var indexed = Matcher.new()
+    for step in steps { print_notices(step, indexed.apply(step.action)) }
+  }
+
   0
 }
 
 fn run(command: Command) -> u8 {
   match command {
-    :notices(file) => list_notices(read_history(file))
+    :notices(file, options) => list_notices(read_history(file), options)
   }
 }
 

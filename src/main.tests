@@ -21,6 +21,7 @@ test "the example's notices" with scenarios {
     """
   with_tool(() => {
     expect run_command("notices elm") == CommandResult { stdout: expected }
+    expect run_command("notices elm --older") == CommandResult { stdout: expected }
   })
 }
 

@@ -1,0 +1,102 @@
+// Each case runs through both matchers, since both have to follow the rules.
+import ./history
+import ./older { OlderMatcher }
+import ./timeline
+
+type Side = older | indexed
+
+fn notices_from(side: Side, lines: [Str]) -> List<Text> {
+  var older = OlderMatcher.start(), indexed = Matcher.new(), all_sent = List<Text>()
+  for step in timeline.resolve(history.parse(lines.join("\n"))) {
+    sent = match side {
+      :older => older.apply(step.line.event)
+      :indexed => indexed.apply(step.action)
+    }
+
+    all_sent.extend(sent.map(notice => "{step.line.number}: {notice.summary()}").sorted())
+  }
+
+  all_sent
+}
+
+fn heard(lines: [Str]) -> List<Text> { notices_from(each(Side.all), lines) }
+
+test "several matching searches give one notice" {
+  expect heard(["save a ann - Oak", "save b ann 5-9 OAK", "save c bo - Oak", "list L 7 1 Elm, Oak"])
+    == ["4: ann, new home at 7", "4: bo, new home at 7"]
+}
+
+test "a search fits at both ends of its range, and only in its area" {
+  expect heard([
+    "save a ann 5-9 Oak",
+    "list A 4 1 Elm, Oak",
+    "list B 5 2 Elm, Oak",
+    "list C 9 3 Elm, Oak",
+    "list D 10 4 Elm, Oak",
+    "list E 7 5 Elm, Ash",
+  ]) == ["3: ann, new home at 5", "4: ann, new home at 9"]
+}
+
+test "a relisting at the same price is news to nobody, and at another price to newcomers" {
+  expect heard([
+    "save a ann - Oak",
+    "list A 7 1 Elm Street, Oak",
+    "withdraw A",
+    "save b bo - Oak",
+    "list B 7 1 ELM ST., OAK",
+    "list C 8 1 Elm St, Oak",
+    "list D 6 1 Elm St, Oak",
+  ])
+    == [
+      "2: ann, new home at 7",
+      "6: bo, relisting at 8",
+      "7: ann, relisting at 6",
+      "7: bo, relisting at 6",
+    ]
+}
+
+test "a cut has to beat the lowest price that each person was told" {
+  expect heard([
+    "save a ann - Oak",
+    "list L 5 1 Elm, Oak",
+    "save b bo - Oak",
+    "reprice L 9",
+    "reprice L 7",
+    "reprice L 5",
+    "reprice L 4",
+  ])
+    == [
+      "2: ann, new home at 5",
+      "5: bo, price cut at 7",
+      "6: bo, price cut at 5",
+      "7: ann, price cut at 4",
+      "7: bo, price cut at 4",
+    ]
+}
+
+test "a low price that a person wasn't told doesn't count against them" {
+  expect heard([
+    "save a ann 5- Oak",
+    "list L 8 1 Elm, Oak",
+    "reprice L 2",
+    "reprice L 9",
+    "reprice L 7",
+  ]) == ["2: ann, new home at 8", "5: ann, price cut at 7"]
+}
+
+test "a rise into range, or an unchanged price, isn't news" {
+  expect heard(["save a ann 5- Oak", "list L 4 1 Elm, Oak", "reprice L 6", "reprice L 6"]) == []
+}
+
+test "a dropped search is silent, and what it told is remembered" {
+  expect heard([
+    "save a ann - Oak",
+    "list L 5 1 Elm, Oak",
+    "drop a",
+    "reprice L 4",
+    "save a ann - Oak",
+    "reprice L 9",
+    "reprice L 5",
+    "reprice L 4",
+  ]) == ["2: ann, new home at 5", "8: ann, price cut at 4"]
+}

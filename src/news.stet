@@ -1,0 +1,44 @@
+// Decides whether a change is news at all, and then to whom.
+import ./addresses { Home }
+import ./history { Price }
+import ./notices { Kind, Notice }
+import ./timeline { Action }
+
+// A change that's news to those who want the home and haven't been told as good a price.
+pub data Offer { home: Home, kind: Kind, price: Price }
+
+pub type Change = offer(Offer) | same_price | not_a_cut | no_price
+
+// `last_asked` has the latest price of each home that has ever been listed, by its key.
+pub fn classify(action: Action, last_asked: Map<Text, Price>) -> Change {
+  match action {
+    :listed(home, price) => {
+      asked = last_asked.get(home.key) else return :offer(Offer { home, kind: :new_home, price })
+      if price == asked { :same_price } else { :offer(Offer { home, kind: :relisting, price }) }
+    }
+    :repriced(home, from, to) => if to < from {
+      :offer(Offer { home, kind: :price_cut, price: to })
+    } else {
+      :not_a_cut
+    }
+    :saved(_) | :dropped(_) | :withdrawn(_) => :no_price
+  }
+}
+
+pub fn beats(price: Price, lowest_told: Price?) -> Bool {
+  if lowest_told is some(lowest) { price < lowest } else { true }
+}
+
+// Makes the notices for an offer, and records them in the lowest price that each person has been
+// told for the home. A person who is there twice hears once, since a price doesn't beat itself.
+pub fn tell(edit lowest_told: Map<Text, Price>, people: [Text], offer: Offer) -> List<Notice> {
+  var sent = List<Notice>()
+  for person in people {
+    if beats(offer.price, lowest_told.get(person)) {
+      lowest_told[person] = offer.price
+      sent.push(Notice { person, kind: offer.kind, price: offer.price })
+    }
+  }
+
+  sent
+}
