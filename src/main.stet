@@ -1,11 +1,10 @@
-// homes notices FILE [--older]
-//
-// Prints who hears about each change in a listing history.
+// The command line. This is the only module that reads files or prints.
 import cli
 import io
 import printf
 import system
 import ./history
+import ./invent { Count, World }
 import ./matcher { Matcher }
 import ./notices { Notice }
 import ./older { OlderMatcher }
@@ -15,13 +14,22 @@ import ./timeline { Step }
 data Homes { command: Command }
 
 type Command =
+  | invent(Invention)                              // print an invented history
   | notices(file: cli.FileOrDash, NoticesOptions)  // print who hears about each change in a history
+
+data Invention {
+  seed: Int = 1,       // the same seed gives the same history
+  events: Size = 300,  // how many events a history has
+  people: Count = 12,  // how many people are looking for a home
+  areas: Count = 3,    // how many areas there are
+}
 
 data NoticesOptions {
   older: Bool,  // use the older matcher
 }
 
 Homes is cli.Cli { command as "COMMAND" }
+Invention is cli.Cli
 NoticesOptions is cli.Cli
 
 const exit_trouble: u8 = 2
@@ -35,6 +43,13 @@ fn read_history(file: cli.FileOrDash) -> List<Step> {
 
 // A history can hold anything, and most lines quote from one.
 fn print(line: Str) { Console.print(printf.replace_control_chars(line)) }
+
+fn Invention.world(self) -> World { World { events: @events, people: @people, areas: @areas } }
+
+fn print_history(invention: Invention) -> u8 {
+  for line in invent.history(invention.seed, invention.world()) { print(line.event.line()) }
+  0
+}
 
 fn print_notices(step: Step, take sent: List<Notice>) {
   sent.sort_by(notice => notice.person[..])
@@ -55,6 +70,7 @@ fn list_notices(steps: [Step], options: NoticesOptions) -> u8 {
 
 fn run(command: Command) -> u8 {
   match command {
+    :invent(invention) => print_history(invention)
     :notices(file, options) => list_notices(read_history(file), options)
   }
 }

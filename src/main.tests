@@ -41,3 +41,15 @@ test "a history that can't be read is refused, before any notice" with scenarios
       == refusal("line 18: L1 isn't listed")
   })
 }
+
+test "an invented history can be piped to either matcher" with scenarios {
+  with_tool(() => {
+    invented = run_command("invent --seed 7 --events 120 --people 3 --areas 1").stdout
+    expect invented.lines().size == 120
+
+    indexed = run_command("notices -", input: invented)
+    expect indexed.exit_code == 0 and indexed.stdout.contains("price cut")
+    expect run_command("notices - --older", input: invented) == indexed
+    expect run_command("invent --areas 0").exit_code == 2
+  })
+}
