@@ -3,17 +3,20 @@ import cli
 import io
 import printf
 import system
+import ./comparison
 import ./history
 import ./invent { Count, World }
 import ./matcher { Matcher }
 import ./notices { Notice }
 import ./older { OlderMatcher }
+import ./tally { Tally }
 import ./timeline { Step }
 
 // Compares an older saved-search matcher with its indexed replacement.
 data Homes { command: Command }
 
 type Command =
+  | compare(file: cli.FileOrDash)                  // compare the matchers on a history
   | invent(Invention)                              // print an invented history
   | notices(file: cli.FileOrDash, NoticesOptions)  // print who hears about each change in a history
 
@@ -32,6 +35,7 @@ Homes is cli.Cli { command as "COMMAND" }
 Invention is cli.Cli
 NoticesOptions is cli.Cli
 
+const exit_different: u8 = 1
 const exit_trouble: u8 = 2
 
 type NotText {}
@@ -68,8 +72,16 @@ fn list_notices(steps: [Step], options: NoticesOptions) -> u8 {
   0
 }
 
+fn compare(take steps: List<Step>) -> u8 {
+  var tally = Tally.new()
+  tally.add(comparison.run(steps))
+  for line in tally.summary().lines() { print(line) }
+  if tally.differences() == 0 { 0 } else { exit_different }
+}
+
 fn run(command: Command) -> u8 {
   match command {
+    :compare(file) => compare(read_history(file))
     :invent(invention) => print_history(invention)
     :notices(file, options) => list_notices(read_history(file), options)
   }

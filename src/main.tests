@@ -53,3 +53,18 @@ test "an invented history can be piped to either matcher" with scenarios {
     expect run_command("invent --areas 0").exit_code == 2
   })
 }
+
+test "the matchers agree on the example, and on an empty history" with scenarios {
+  expected = """
+               older  indexed  missing  extra
+    new home       1        1        0      0
+    price cut      2        2        0      0
+    relisting      1        1        0      0
+    The matchers agree over 12 events.
+
+    """
+  with_tool(() => {
+    expect run_command("compare elm") == CommandResult { stdout: expected }
+    expect run_command("compare -").stdout.ends_with("The matchers agree over 0 events.\n")
+  })
+}

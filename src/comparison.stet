@@ -1,0 +1,46 @@
+// Gives one history to both matchers, and finds where their notices differ.
+import ./matcher { Matcher }
+import ./notices { Notice }
+import ./older { OlderMatcher }
+import ./timeline { Step }
+
+// The notices for one event. Only the older matcher sent the missing ones, and only the indexed
+// one sent the extra ones.
+pub data Split { agreed: List<Notice>, missing: List<Notice>, extra: List<Notice> }
+
+pub data Outcome { step: Step, split: Split }
+
+pub fn run(take steps: List<Step>) -> List<Outcome> {
+  var older = OlderMatcher.start(), indexed = Matcher.new(), outcomes = List<Outcome>()
+  for step in take steps {
+    sent = split(older.apply(step.line.event), indexed.apply(step.action))
+    outcomes.push(Outcome { step, split: sent })
+  }
+
+  outcomes
+}
+
+// Order doesn't matter, but repeats do: a notice that's sent twice needs two partners.
+fn split(older: [Notice], indexed: [Notice]) -> Split {
+  (agreed, missing) = pair_off(older, indexed)
+  (_, extra) = pair_off(indexed, older)
+  Split { agreed, missing, extra }
+}
+
+// Returns the notices that have a partner among `others`, and those that don't.
+fn pair_off(notices: [Notice], others: [Notice]) -> (List<Notice>, List<Notice>) {
+  var partners = Map<Notice, Int>()
+  for other in others { partners.increment(other) }
+
+  var paired = List<Notice>(), alone = List<Notice>()
+  for notice in notices {
+    if edit partners.get(notice) is some(left) and left > 0 {
+      left -= 1
+      paired.push(notice)
+    } else {
+      alone.push(notice)
+    }
+  }
+
+  (paired, alone)
+}
