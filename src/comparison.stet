@@ -1,7 +1,7 @@
 // Gives one history to both matchers, and finds where their notices differ.
 import ./matcher { Matcher }
 import ./notices { Notice }
-import ./older { OlderMatcher }
+import ./older { Fault, OlderMatcher }
 import ./timeline { Step }
 
 // The notices for one event. Only the older matcher sent the missing ones, and only the indexed
@@ -10,8 +10,8 @@ pub data Split { agreed: List<Notice>, missing: List<Notice>, extra: List<Notice
 
 pub data Outcome { step: Step, split: Split }
 
-pub fn run(take steps: List<Step>) -> List<Outcome> {
-  var older = OlderMatcher.start(), indexed = Matcher.new(), outcomes = List<Outcome>()
+pub fn run(take steps: List<Step>, fault: Fault?) -> List<Outcome> {
+  var older = OlderMatcher.start(fault), indexed = Matcher.new(), outcomes = List<Outcome>()
   for step in take steps {
     sent = split(older.apply(step.line.event), indexed.apply(step.action))
     outcomes.push(Outcome { step, split: sent })

@@ -8,7 +8,7 @@ import ./history
 import ./invent { Count, World }
 import ./matcher { Matcher }
 import ./notices { Notice }
-import ./older { OlderMatcher }
+import ./older { Fault, OlderMatcher }
 import ./tally { Tally }
 import ./timeline { Step }
 
@@ -16,9 +16,13 @@ import ./timeline { Step }
 data Homes { command: Command }
 
 type Command =
-  | compare(file: cli.FileOrDash)                  // compare the matchers on a history
+  | compare(file: cli.FileOrDash, CompareOptions)  // compare the matchers on a history
   | invent(Invention)                              // print an invented history
   | notices(file: cli.FileOrDash, NoticesOptions)  // print who hears about each change in a history
+
+data CompareOptions {
+  fault: Fault?,  // plant a mistake in the older matcher
+}
 
 data Invention {
   seed: Int = 1,       // the same seed gives the same history
@@ -32,6 +36,7 @@ data NoticesOptions {
 }
 
 Homes is cli.Cli { command as "COMMAND" }
+CompareOptions is cli.Cli { fault as "--fault" }
 Invention is cli.Cli
 NoticesOptions is cli.Cli
 
@@ -62,7 +67,7 @@ fn print_notices(step: Step, take sent: List<Notice>) {
 
 fn list_notices(steps: [Step], options: NoticesOptions) -> u8 {
   if options.older {
-    var older = OlderMatcher.start()
+    var older = OlderMatcher.start(none)
     for step in steps { print_notices(step, older.apply(step.line.event)) }
   } else {
     var indexed = Matcher.new()
@@ -72,16 +77,16 @@ fn list_notices(steps: [Step], options: NoticesOptions) -> u8 {
   0
 }
 
-fn compare(take steps: List<Step>) -> u8 {
+fn compare(take steps: List<Step>, options: CompareOptions) -> u8 {
   var tally = Tally.new()
-  tally.add(comparison.run(steps))
+  tally.add(comparison.run(steps, options.fault))
   for line in tally.summary().lines() { print(line) }
   if tally.differences() == 0 { 0 } else { exit_different }
 }
 
 fn run(command: Command) -> u8 {
   match command {
-    :compare(file) => compare(read_history(file))
+    :compare(file, options) => compare(read_history(file), options)
     :invent(invention) => print_history(invention)
     :notices(file, options) => list_notices(read_history(file), options)
   }

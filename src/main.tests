@@ -68,3 +68,18 @@ test "the matchers agree on the example, and on an empty history" with scenarios
     expect run_command("compare -").stdout.ends_with("The matchers agree over 0 events.\n")
   })
 }
+
+test "differences are counted, and give exit code 1" with scenarios {
+  expected = """
+               older  indexed  missing  extra
+    new home       3        1        2      0
+    price cut      2        2        0      0
+    relisting      0        1        0      1
+    The matchers differ on 3 notices over 12 events.
+
+    """
+  with_tool(() => {
+    result = run_command("compare elm --fault forgetful")
+    expect result.exit_code == 1 and result.stdout.ends_with(expected)
+  })
+}

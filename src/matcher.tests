@@ -6,7 +6,7 @@ import ./timeline
 type Side = older | indexed
 
 fn notices_from(side: Side, lines: [Str]) -> List<Text> {
-  var older = OlderMatcher.start(), indexed = Matcher.new(), all_sent = List<Text>()
+  var older = OlderMatcher.start(none), indexed = Matcher.new(), all_sent = List<Text>()
   for step in timeline.resolve(history.parse(lines.join("\n"))) {
     sent = match side {
       :older => older.apply(step.line.event)

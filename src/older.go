@@ -11,8 +11,19 @@ var kinds = map[alerts.Kind]Kind{
 	alerts.Relisting: KindRelisting,
 }
 
-func OlderMatcherStart() *OlderMatcher {
-	return &OlderMatcher{alerts.New()}
+var faults = map[Fault]alerts.Fault{
+	FaultDuplicates: alerts.Duplicates,
+	FaultForgetful:  alerts.Forgetful,
+	FaultEager:      alerts.Eager,
+	FaultOnce:       alerts.Once,
+	FaultStrict:     alerts.Strict,
+}
+
+func OlderMatcherStart(fault *Fault) *OlderMatcher {
+	if fault == nil {
+		return &OlderMatcher{alerts.New(alerts.NoFault)}
+	}
+	return &OlderMatcher{alerts.New(faults[*fault])}
 }
 
 func (o *OlderMatcher) Apply(event Event) []Notice {

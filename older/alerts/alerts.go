@@ -30,29 +30,41 @@ type Notice struct {
 	Price  int
 }
 
+// Fault is a mistake that can be switched on, to check that a comparison notices it.
+type Fault int
+
+const (
+	NoFault    Fault = iota
+	Duplicates       // send a notice for each matching search
+	Forgetful        // forget a home when it's withdrawn
+	Eager            // announce every cut, whatever the person was told
+	Once             // never send a second notice about a home
+	Strict           // leave out the top price of a range
+)
+
 type listing struct {
 	home  address.Home
 	price int
 }
 
-type recipient struct {
-	person string
-	home   address.Home
-}
+// sentLog has every notice about one home, by person.
+type sentLog map[string][]Notice
 
 // Matcher isn't safe for concurrent use.
 type Matcher struct {
+	fault     Fault
 	searches  []Search
 	listings  map[string]listing
 	lastAsked map[address.Home]int
-	sent      map[recipient][]Notice
+	sent      map[address.Home]sentLog
 }
 
-func New() *Matcher {
+func New(fault Fault) *Matcher {
 	return &Matcher{
+		fault:     fault,
 		listings:  map[string]listing{},
 		lastAsked: map[address.Home]int{},
-		sent:      map[recipient][]Notice{},
+		sent:      map[address.Home]sentLog{},
 	}
 }
 
@@ -106,38 +118,55 @@ func (m *Matcher) Reprice(id string, price int) ([]Notice, error) {
 }
 
 func (m *Matcher) Withdraw(id string) error {
-	if _, ok := m.listings[id]; !ok {
+	withdrawn, ok := m.listings[id]
+	if !ok {
 		return fmt.Errorf("%s isn't listed", id)
 	}
 	delete(m.listings, id)
+	if m.fault == Forgetful {
+		delete(m.lastAsked, withdrawn.home)
+		delete(m.sent, withdrawn.home)
+	}
 	return nil
 }
 
 func (m *Matcher) announce(home address.Home, kind Kind, price int) []Notice {
+	if m.sent[home] == nil {
+		m.sent[home] = sentLog{}
+	}
+	log := m.sent[home]
+	told := map[string]bool{}
 	var notices []Notice
 	for i := range m.searches {
 		search := &m.searches[i]
-		if !m.matches(search, home, price) {
-			continue
-		}
-		// A notice is logged at once, so it also silences the person's other searches.
-		to := recipient{search.Person, home}
-		if m.hasHeard(to, price) {
+		if !m.matches(search, home, price) || told[search.Person] && m.fault != Duplicates {
 			continue
 		}
 		notice := Notice{search.Person, kind, price}
-		m.sent[to] = append(m.sent[to], notice)
-		notices = append(notices, notice)
+		if m.isNews(notice, log[search.Person]) {
+			told[search.Person] = true
+			notices = append(notices, notice)
+		}
+	}
+	for _, notice := range notices {
+		log[notice.Person] = append(log[notice.Person], notice)
 	}
 	return notices
 }
 
 func (m *Matcher) matches(search *Search, home address.Home, price int) bool {
-	return search.Area == home.Area && price >= search.Low &&
-		(search.High == nil || price <= *search.High)
+	if search.Area != home.Area || price < search.Low {
+		return false
+	}
+	return search.High == nil || price < *search.High || price == *search.High && m.fault != Strict
 }
 
-// hasHeard reports whether the person has been sent this price for the home, or a better one.
-func (m *Matcher) hasHeard(to recipient, price int) bool {
-	return slices.ContainsFunc(m.sent[to], func(sent Notice) bool { return sent.Price <= price })
+func (m *Matcher) isNews(notice Notice, earlier []Notice) bool {
+	switch {
+	case m.fault == Eager && notice.Kind == PriceCut:
+		return true
+	case m.fault == Once:
+		return len(earlier) == 0
+	}
+	return !slices.ContainsFunc(earlier, func(sent Notice) bool { return sent.Price <= notice.Price })
 }
