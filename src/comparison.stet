@@ -1,5 +1,6 @@
 // Gives one history to both matchers, and finds where their notices differ.
 import ./matcher { Matcher }
+import ./news { Change }
 import ./notices { Notice }
 import ./older { Fault, OlderMatcher }
 import ./timeline { Step }
@@ -8,13 +9,27 @@ import ./timeline { Step }
 // one sent the extra ones.
 pub data Split { agreed: List<Notice>, missing: List<Notice>, extra: List<Notice> }
 
-pub data Outcome { step: Step, split: Split }
+pub fn Split.older_to(self, person: Str) -> List<Notice> {
+  sent_to(person, @agreed) + sent_to(person, @missing)
+}
+
+pub fn Split.indexed_to(self, person: Str) -> List<Notice> {
+  sent_to(person, @agreed) + sent_to(person, @extra)
+}
+
+fn sent_to(person: Str, sent: [Notice]) -> List<Notice> {
+  sent.filter(notice => notice.person == person)
+}
+
+// `change` is what the indexed matcher took the event to be.
+pub data Outcome { step: Step, change: Change, split: Split }
 
 pub fn run(take steps: List<Step>, fault: Fault?) -> List<Outcome> {
   var older = OlderMatcher.start(fault), indexed = Matcher.new(), outcomes = List<Outcome>()
   for step in take steps {
+    change = indexed.classify(step.action)
     sent = split(older.apply(step.line.event), indexed.apply(step.action))
-    outcomes.push(Outcome { step, split: sent })
+    outcomes.push(Outcome { step, change, split: sent })
   }
 
   outcomes

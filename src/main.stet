@@ -4,6 +4,7 @@ import io
 import printf
 import system
 import ./comparison
+import ./explain
 import ./history
 import ./invent { Count, World }
 import ./matcher { Matcher }
@@ -21,7 +22,8 @@ type Command =
   | notices(file: cli.FileOrDash, NoticesOptions)  // print who hears about each change in a history
 
 data CompareOptions {
-  fault: Fault?,  // plant a mistake in the older matcher
+  fault: Fault?,    // plant a mistake in the older matcher
+  show: Size = 10,  // how many differences to explain
 }
 
 data Invention {
@@ -77,10 +79,23 @@ fn list_notices(steps: [Step], options: NoticesOptions) -> u8 {
   0
 }
 
+fn print_lines(text: Str) {
+  for line in text.lines() { print(line) }
+}
+
 fn compare(take steps: List<Step>, options: CompareOptions) -> u8 {
+  outcomes = comparison.run(steps, options.fault)
+  paragraphs = explain.paragraphs(outcomes, options.show)
+  for paragraph in paragraphs { print_lines("{paragraph}\n") }
+
   var tally = Tally.new()
-  tally.add(comparison.run(steps, options.fault))
-  for line in tally.summary().lines() { print(line) }
+  tally.add(outcomes)
+  conclude(tally, paragraphs.size)
+}
+
+fn conclude(tally: Tally, shown: Size) -> u8 {
+  print_lines(tally.summary())
+  if shown < tally.differences() { print("Explained {shown} of them. For more, raise --show.") }
   if tally.differences() == 0 { 0 } else { exit_different }
 }
 

@@ -83,3 +83,39 @@ test "differences are counted, and give exit code 1" with scenarios {
     expect result.exit_code == 1 and result.stdout.ends_with(expected)
   })
 }
+
+test "a missing notice is explained" with scenarios {
+  expected = """
+    line 10: missing notice: ann, price cut at 295000
+      The indexed matcher had already told ann 290000.
+      line  event                                   older      indexed
+         2  save s1 ann 200000-320000 Oakfield      -          -
+         3  save s2 ann 280000- Oakfield            -          -
+         5  list L1 300000 14 Elm Street, Oakfield  new home   new home
+         6  reprice L1 290000                       price cut  price cut
+         9  reprice L1 310000                       -          -
+        10  reprice L1 295000                       price cut  -
+
+               older  indexed  missing  extra
+    new home       1        1        0      0
+    price cut      3        2        1      0
+    relisting      1        1        0      0
+    The matchers differ on 1 notice over 12 events.
+
+    """
+  with_tool(() => {
+    expect run_command("compare elm --fault eager")
+      == CommandResult { exit_code: 1, stdout: expected }
+  })
+}
+
+test "differences that aren't shown still count" with scenarios {
+  show = each(0, 2)
+  with_tool(() => {
+    result = run_command("compare elm --fault forgetful --show {show}")
+    expect result.exit_code == 1 and result.stdout.count(" notice: ") == show
+    expect result.stdout.ends_with(
+      "3 notices over 12 events.\nExplained {show} of them. For more, raise --show.\n"
+    )
+  })
+}
