@@ -6,7 +6,7 @@ pub type Count = Int where it >= 1
 pub data World { events: Size, people: Count, areas: Count }
 
 // The same seed and world always give the same history.
-pub fn history(seed: i128, world: World) -> List<Line> {
+pub fn history(seed: Int, world: World) -> List<Line> {
   var market = Market { world, rng: random.new(seed) }, lines = List<Line>()
   while lines.size < world.events {
     event = market.try_event() else continue

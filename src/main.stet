@@ -17,9 +17,14 @@ import ./timeline { Step }
 data Homes { command: Command }
 
 type Command =
+  | trial(TrialOptions, Invention, CompareOptions)  // compare the matchers on invented histories
   | compare(file: cli.FileOrDash, CompareOptions)  // compare the matchers on a history
-  | invent(Invention)                              // print an invented history
+  | invent(Invention)  // print an invented history
   | notices(file: cli.FileOrDash, NoticesOptions)  // print who hears about each change in a history
+
+data TrialOptions {
+  histories: Count = 100,  // how many histories to invent, each with the next seed
+}
 
 data CompareOptions {
   fault: Fault?,    // plant a mistake in the older matcher
@@ -38,6 +43,7 @@ data NoticesOptions {
 }
 
 Homes is cli.Cli { command as "COMMAND" }
+TrialOptions is cli.Cli
 CompareOptions is cli.Cli { fault as "--fault" }
 Invention is cli.Cli
 NoticesOptions is cli.Cli
@@ -55,10 +61,16 @@ fn read_history(file: cli.FileOrDash) -> List<Step> {
 // A history can hold anything, and most lines quote from one.
 fn print(line: Str) { Console.print(printf.replace_control_chars(line)) }
 
-fn Invention.world(self) -> World { World { events: @events, people: @people, areas: @areas } }
+fn Invention.lines(self) -> List<history.Line> {
+  invent.history(@seed, World { events: @events, people: @people, areas: @areas })
+}
+
+fn Invention.command(self) -> Text {
+  "homes invent --seed {@seed} --events {@events} --people {@people} --areas {@areas}"
+}
 
 fn print_history(invention: Invention) -> u8 {
-  for line in invent.history(invention.seed, invention.world()) { print(line.event.line()) }
+  for line in invention.lines() { print(line.event.line()) }
   0
 }
 
@@ -93,6 +105,25 @@ fn compare(take steps: List<Step>, options: CompareOptions) -> u8 {
   conclude(tally, paragraphs.size)
 }
 
+fn trial(histories: Count, first: Invention, options: CompareOptions) -> u8 {
+  var tally = Tally.new(), shown: Size = 0
+  for index in 0..histories {
+    invention = Invention { ..first, seed: first.seed +% index }  // Any 64 bits are a seed.
+    steps = timeline.resolve(invention.lines()) catch e {
+      panic("an invented history is possible, but line {e.number} wasn't")
+    }
+
+    outcomes = comparison.run(steps, options.fault)
+    paragraphs = explain.paragraphs(outcomes, options.show - shown)
+    if not paragraphs.is_empty() { print_lines("From `{invention.command()}`:\n\n") }
+    for paragraph in paragraphs { print_lines("{paragraph}\n") }
+    shown += paragraphs.size
+    tally.add(outcomes)
+  }
+
+  conclude(tally, shown)
+}
+
 fn conclude(tally: Tally, shown: Size) -> u8 {
   print_lines(tally.summary())
   if shown < tally.differences() { print("Explained {shown} of them. For more, raise --show.") }
@@ -101,6 +132,7 @@ fn conclude(tally: Tally, shown: Size) -> u8 {
 
 fn run(command: Command) -> u8 {
   match command {
+    :trial(size, invention, options) => trial(size.histories, invention, options)
     :compare(file, options) => compare(read_history(file), options)
     :invent(invention) => print_history(invention)
     :notices(file, options) => list_notices(read_history(file), options)

@@ -119,3 +119,23 @@ test "differences that aren't shown still count" with scenarios {
     )
   })
 }
+
+test "a trial adds up its histories" with scenarios {
+  with_tool(() => {
+    result = run_command("trial --histories 3 --events 100 --seed 9223372036854775807")
+    expect result.exit_code == 0 and result.stdout.ends_with("agree over 300 events.\n")
+  })
+}
+
+test "a trial's report names the command that gives its history" with scenarios {
+  with_tool(() => {
+    trial = run_command("trial --histories 3 --seed -5 --people 4 --fault once --show 1")
+    (heading, some(report)) = trial.stdout.cut_text("\n\n") else panic("a heading comes first")
+    invent = "invent --seed -5 --events 300 --people 4 --areas 3"
+    expect trial.exit_code == 1 and heading == "From `homes {invent}`:"
+    expect report.count(" notice: ") == 1
+
+    alone = run_command("compare - --fault once --show 1", input: run_command(invent).stdout)
+    expect report.cut_text("\n\n").0 == alone.stdout.cut_text("\n\n").0
+  })
+}
