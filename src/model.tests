@@ -1,0 +1,101 @@
+// Checks both matchers against a slow model, which is written from SPEC.md and NOTES.md. The model
+// knows which house is which without matching addresses, and shares no code with either matcher.
+import ./history
+import ./matcher { Matcher }
+import ./older { OlderMatcher }
+import ./timeline
+
+type Person = ann | bo
+type Area = oak | ash
+type Agent = first | second
+type Amount = Int where 0 <= it <= 6
+
+// Each agent spells an address in their own way.
+table House  | area: Area | first: Str          | second: Str {
+  elm_in_oak | :oak       | "1 Elm Street, Oak" | "1 ELM ST., OAK"
+  elm_in_ash | :ash       | "1 Elm Street, Ash" | "1 elm st,ash"
+}
+
+data Want { person: Person, area: Area, low: Amount, span: Amount? }
+
+// `ask` lists a house, or reprices it if that agent has it listed.
+type Move = want(Want) | drop_oldest | ask(House, Agent, Amount) | withdraw(House, Agent)
+
+type Model {
+  lines: List<Text> = [],
+  wants: List<(Int, Want)> = [],
+  listed: Map<(House, Agent), Int> = Map(),
+  asked: List<(House, Int)> = [],
+  told: List<(Person, House, Int)> = [],
+  notices: List<Text> = [],
+}
+
+fn Model.play(edit self, move: Move) {
+  match move {
+    :want(want) => {
+      high = if want.span is some(span) { "{want.low + span}" } else { "" }
+      @wants.push((@lines.size, want))
+      @lines.push("save s{@lines.size} {want.person.name} {want.low}-{high} {want.area.name}")
+    }
+    :drop_oldest => if not @wants.is_empty() { @lines.push("drop s{@wants.remove(0).0}") }
+    :ask(house, agent, price) => @ask(house, agent, price)
+    :withdraw(house, agent) => if @listed.swap_remove((house, agent)) is not none {
+      @lines.push("withdraw {house.name}-{agent.name}")
+    }
+  }
+}
+
+fn Model.ask(edit self, house: House, agent: Agent, price: Int) {
+  id = "{house.name}-{agent.name}"
+  if @listed.get((house, agent)) is some(before) {
+    @lines.push("reprice {id} {price}")
+    if price < before { @announce(house, "price_cut", price) }
+  } else {
+    @lines.push("list {id} {price} {if agent == :first { house.first } else { house.second }}")
+    match @asked.filter(ask => ask.0 == house).last() {
+      none => @announce(house, "new_home", price)
+      some(ask) => if ask.1 != price { @announce(house, "relisting", price) }
+    }
+  }
+
+  @listed[(house, agent)] = price
+  @asked.push((house, price))
+}
+
+fn Model.announce(edit self, house: House, kind: Str, price: Int) {
+  for person in Person.all {
+    is_wanted = @wants.any(((_, want)) => {
+      top = want.low + (want.span else price)
+      want.person == person and want.area == house.area and want.low <= price <= top
+    })
+
+    is_lowest = @told.all(told => told.0 != person or told.1 != house or price < told.2)
+    if is_wanted and is_lowest {
+      @told.push((person, house, price))
+      @notices.push("{@lines.size} {person.name} {kind} {price}")
+    }
+  }
+}
+
+test "both matchers send just what the model sends" (first: [Want], rounds: [[Move; 6]]) {
+  var model = Model {}
+  for want in first { model.play(:want(want)) }
+  for round in rounds {
+    for move in round { model.play(move) }
+  }
+
+  var older = OlderMatcher.start(none), indexed = Matcher.new()
+  var by_older = List<Text>(), by_indexed = List<Text>()
+  for step in timeline.resolve(history.parse(model.lines.join("\n"))) {
+    for notice in older.apply(step.line.event) {
+      by_older.push("{step.line.number} {notice.person} {notice.kind.name} {notice.price}")
+    }
+
+    for notice in indexed.apply(step.action) {
+      by_indexed.push("{step.line.number} {notice.person} {notice.kind.name} {notice.price}")
+    }
+  }
+
+  expect by_indexed.sorted() == model.notices.sorted()
+  expect by_older.sorted() == model.notices.sorted()
+}
