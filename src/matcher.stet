@@ -1,9 +1,10 @@
 // The indexed matcher, which replaces the older one.
+import ./addresses { Home }
 import ./history { Price }
 import ./news { Change }
-import ./notices { Notice }
+import ./notices { Notice, goes_to, is_one_each }
 import ./search_index { Index }
-import ./timeline { Action }
+import ./timeline { Action, Search }
 
 // Both maps are by the home's key, and the inner one is by person. Nothing is ever removed from
 // them, or a home that's withdrawn and relisted would be news again.
@@ -13,7 +14,40 @@ pub type Matcher {
   lowest_told: Map<Text, Map<Text, Price>>,
 }
 
+spec fn Matcher.told(self, person: Text, home_key: Text) -> Price? {
+  (try @lowest_told.get(home_key)).get(person)
+}
+
+// The rules, in SPEC.md's terms. This shares nothing with the code in news.stet that it checks.
+spec fn Matcher.should_hear(self, person: Text, action: Action) -> Bool {
+  match action {
+    :listed(home, price) => @last_asked.get(home.key) != price and @would_care(person, home, price)
+    :repriced(home, from, to) => to < from and @would_care(person, home, to)
+    :saved(_) | :dropped(_) | :withdrawn(_) => false
+  }
+}
+
+spec fn Matcher.would_care(self, person: Text, home: Home, price: Price) -> Bool {
+  @index.wants(person, home.area, price)
+    and if @told(person, home.key) is some(lowest) { price < lowest } else { true }
+}
+
+// The price that an action asks for this home, if it asks one.
+spec fn asks(action: Action, home_key: Text) -> Price? {
+  match action {
+    :listed(home, price) | :repriced(home, _, price) => if home.key == home_key {
+      price
+    } else {
+      none
+    }
+    :saved(_) | :dropped(_) | :withdrawn(_) => none
+  }
+}
+
 pub fn Matcher.new() -> Matcher {
+  claim result.last_asked.is_empty() and result.lowest_told.is_empty()
+  claim every search: Search { not result.index.holds(search) }
+
   Matcher { index: Index.new(), last_asked: Map(), lowest_told: Map() }
 }
 
@@ -21,6 +55,49 @@ pub fn Matcher.new() -> Matcher {
 pub fn Matcher.classify(self, action: Action) -> Change { news.classify(action, @last_asked) }
 
 pub fn Matcher.apply(edit self, action: Action) -> List<Notice> {
+  // Just the people who should hear do, once each, and they hear the price that's asked.
+  claim is_one_each(result)
+  claim every person: Text {
+    goes_to(result, person) == (old self).should_hear(person, action)
+  }
+
+  claim if action is :listed(_, price) | :repriced(_, _, price) {
+    every notice in result { notice.price == price }
+  }
+
+  // The harms: nobody is pestered with a relisting at the same price, or with a price that's no
+  // better than one that they have, and nobody's lowest price is ever lost.
+  claim if action is :listed(home, price) and (old @last_asked).get(home.key) == price {
+    result.is_empty()
+  }
+
+  claim every person: Text, key: Text {
+    if (old self).told(person, key) is some(before) {
+      @told(person, key) is some(after)
+        and after <= before
+        and if goes_to(result, person) and asks(action, key) is some(price) { price < before }
+    }
+  }
+
+  // What it remembers is just what has happened, so those rules hold over a whole history.
+  claim every person: Text, key: Text {
+    @told(person, key)
+      == if goes_to(result, person) and asks(action, key) is some(price) {
+        price
+      } else {
+        (old self).told(person, key)
+      }
+  }
+
+  claim every key: Text {
+    @last_asked.get(key) == (asks(action, key) else (old @last_asked).get(key))
+  }
+
+  claim every search: Search {
+    @index.holds(search)
+      == (action == :saved(search) or (action != :dropped(search) and (old @index).holds(search)))
+  }
+
   change = @classify(action)
   match action {
     :saved(search) => @index.add(search)

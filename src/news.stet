@@ -1,7 +1,7 @@
 // Decides whether a change is news at all, and then to whom.
 import ./addresses { Home }
 import ./history { Price }
-import ./notices { Kind, Notice }
+import ./notices { Kind, Notice, goes_to, is_one_each }
 import ./timeline { Action }
 
 // A change that's news to those who want the home and haven't been told as good a price.
@@ -32,8 +32,32 @@ pub fn beats(price: Price, lowest_told: Price?) -> Bool {
 // Makes the notices for an offer, and records them in the lowest price that each person has been
 // told for the home. A person who is there twice hears once, since a price doesn't beat itself.
 pub fn tell(edit lowest_told: Map<Text, Price>, people: [Text], offer: Offer) -> List<Notice> {
+  claim is_one_each(result)
+  claim every notice in result { notice.kind == offer.kind and notice.price == offer.price }
+  claim every person: Text {
+    goes_to(result, person)
+      == (people.has(person) and beats(offer.price, (old lowest_told).get(person)))
+  }
+
+  claim every person: Text {
+    lowest_told.get(person)
+      == if goes_to(result, person) { offer.price } else { (old lowest_told).get(person) }
+  }
+
   var sent = List<Notice>()
-  for person in people {
+  for at, person in people {
+    invariant is_one_each(sent)
+    invariant every notice in sent { notice.kind == offer.kind and notice.price == offer.price }
+    invariant every other: Text {
+      goes_to(sent, other)
+        == (people[..at].has(other) and beats(offer.price, (old lowest_told).get(other)))
+    }
+
+    invariant every other: Text {
+      lowest_told.get(other)
+        == if goes_to(sent, other) { offer.price } else { (old lowest_told).get(other) }
+    }
+
     if beats(offer.price, lowest_told.get(person)) {
       lowest_told[person] = offer.price
       sent.push(Notice { person, kind: offer.kind, price: offer.price })

@@ -11,3 +11,13 @@ pub table Kind | label: Str {
 pub data Notice { person: Text, kind: Kind, price: Price }
 
 pub fn Notice.summary(self) -> Text { "{@person}, {@kind.label} at {@price}" }
+
+pub spec fn goes_to(sent: [Notice], person: Text) -> Bool {
+  any notice in sent { notice.person == person }
+}
+
+pub spec fn is_one_each(sent: [Notice]) -> Bool {
+  every j in 0..sent.size {
+    every i in 0..j { sent[i].person != sent[j].person }
+  }
+}
