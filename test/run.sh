@@ -2,5 +2,25 @@
 # Runs the built program, $PROGRAM, on real files. It starts in an empty folder.
 set -eu
 
+# Runs the program, saves what it prints in the files out and err, and checks its exit code.
+expect_exit() {
+  expected=$1
+  shift
+  code=0
+  "$PROGRAM" "$@" > out 2> err || code=$?
+  [ "$code" = "$expected" ] || { echo "$*: exit code $code, not $expected: $(cat err)"; exit 1; }
+}
+
 printf 'save s1 ann - Oakfield\nlist L1 300000 14 Elm Street, Oakfield\n' > history
 test "$("$PROGRAM" notices history)" = 'line 2: ann, new home at 300000'
+
+expect_exit 2 compare missing
+grep -q 'no such file or folder' err
+
+expect_exit 0 trial
+grep -qx 'The matchers agree over 30,000 events.' out
+
+for fault in duplicates forgetful eager once strict; do
+  expect_exit 1 trial --histories 5 --fault "$fault"
+  test "$(grep -c '^line .* notice: ' out)" = 10
+done
