@@ -26,3 +26,8 @@
 - What a person was told is kept for good, even if the home is withdrawn or they drop the search.
 - Saving a search sends nothing about the homes that are already listed.
 - A home can have several listings at once. Each one after its first counts as a relisting.
+- An id can be used again once its search is dropped or its listing is withdrawn.
+- A history with a bad line, an unreadable address or an impossible event is refused whole, with
+  that line's number, before anything else is printed.
+- Address matching doesn't forgive typos or accents. People's names and ids have to match exactly.
+- A notice whose kind or price differs between the matchers is both missing and extra.

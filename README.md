@@ -1,2 +1,92 @@
 # Homes Worth Another Notice
-Compares an older saved-search matcher, written in Go, with its indexed replacement.
+A listings website tells house hunters when a home fits their saved search. Its older matcher, in
+Go, tests every search on every change. This command has a replacement that indexes searches by area
+and price, and keeps only the Go code's address matching. It gives both the same listing histories,
+and reports each notice that the replacement **misses** or sends as an **extra**, with the events
+that explain it.
+
+## Running it
+Build it with `stet build`, which needs Go 1.23 or later and a C compiler. Keep the folder
+tmp/main.foreign beside the program.
+
+    tmp/main trial                                  # compare them on 100 invented histories
+    tmp/main invent --seed 7 | tmp/main compare -   # or on one, which you can save and edit
+    tmp/main notices examples/elm-street.txt        # who hears what; add --older for the Go matcher
+
+Each command has `--help`. The exit code is 1 if the matchers differ, and 2 for a bad history or
+option.
+
+The two matchers follow the same rules, so they should agree. To see a report, plant a fault in the
+older one:
+
+    $ tmp/main compare examples/elm-street.txt --fault eager
+    line 10: missing notice: ann, price cut at 295000
+      The indexed matcher had already told ann 290000.
+      line  event                                   older      indexed
+         2  save s1 ann 200000-320000 Oakfield      -          -
+         3  save s2 ann 280000- Oakfield            -          -
+         5  list L1 300000 14 Elm Street, Oakfield  new home   new home
+         6  reprice L1 290000                       price cut  price cut
+         9  reprice L1 310000                       -          -
+        10  reprice L1 295000                       price cut  -
+
+               older  indexed  missing  extra
+    new home       1        1        0      0
+    price cut      3        2        1      0
+    relisting      1        1        0      0
+    The matchers differ on 1 notice over 12 events.
+
+The events are the home's, and that person's searches in its area. Beside each is what the matchers
+told that person. The first 10 differences are explained, and `--show N` changes that.
+
+| `--fault` | The older matcher then |
+|-|-|
+| `duplicates` | sends a notice for each matching search |
+| `forgetful` | forgets a home when it's withdrawn |
+| `eager` | announces every cut, whatever the person was told |
+| `once` | never sends a second notice about a home |
+| `strict` | leaves out the top price of a range |
+
+## Histories
+A history has one event on each line, oldest first. Blank lines and lines that begin with # are
+skipped.
+
+    save SEARCH PERSON LOW-HIGH AREA
+    drop SEARCH
+    list LISTING PRICE ADDRESS
+    reprice LISTING PRICE
+    withdraw LISTING
+
+Ids and people are one word each, and prices are whole numbers. A range includes both ends, and
+either may be left out. An address has its area after its last comma. Address matching ignores case,
+punctuation, common short forms such as Rd and Apt, and whether the flat comes first or last.
+NOTES.md has the finer points of what counts as news.
+
+## What's proved
+For the indexed matcher, on every change:
+- Nobody gets more than one notice.
+- A relisting at the price last asked for the home is sent to nobody.
+- Someone who has been told about a home hears again only below the lowest price they were told.
+- A new home, a cut or a relisting at another price reaches everyone else who has a saved search
+  that fits it, at the right price. The index loses no search, and nobody hears without one.
+
+For the comparison, given both matchers' notices for a change, the missing and extra ones are
+exactly those that one sent more often than the other.
+
+## What's only tested
+- All the Go code, including the address matching, which decides what "the same home" is above.
+- Reading a history, and working out each event's search, home and previous price.
+- Whether a notice is called a new home, a price cut or a relisting.
+- Feeding the two matchers, the report's events, reasons and totals, and the invented histories.
+
+Both matchers are tested against a separate, slow model of the rules. The events in a report are
+tested to bring about the same difference on their own.
+
+## Size
+On 200,000 invented events with 20,000 people in 500 areas, `notices` took 0.7 s and 110 MB, and
+16 s with `--older`. On ten times as many of each, the indexed matcher took 10 s and 1 GB. A history
+is held in memory, and a comparison takes about as long as the older matcher does.
+
+## The code
+older/ is the Go module, which src/older.go and src/addresses.go connect to the command. For the
+replacement, start at src/matcher.stet.
