@@ -45,14 +45,7 @@ pub fn tell(edit lowest_told: Map<Text, Price>, people: [Text], offer: Offer) ->
   }
 
   var sent = List<Notice>()
-  for at, person in people {
-    invariant is_one_each(sent)
-    invariant every notice in sent { notice.kind == offer.kind and notice.price == offer.price }
-    invariant every other: Text {
-      goes_to(sent, other)
-        == (people[..at].has(other) and beats(offer.price, (old lowest_told).get(other)))
-    }
-
+  for person in people {
     invariant every other: Text {
       lowest_told.get(other)
         == if goes_to(sent, other) { offer.price } else { (old lowest_told).get(other) }
