@@ -67,8 +67,9 @@ For the indexed matcher, on every change:
 - Nobody gets more than one notice.
 - A relisting at the price last asked for the home is sent to nobody.
 - Someone who has been told about a home hears again only below the lowest price they were told.
-- A new home, a cut or a relisting at another price reaches everyone else who has a saved search
-  that fits it, at the right price. The index loses no search, and nobody hears without one.
+- A new home, a cut or a relisting at another price reaches everyone who has a search that fits it,
+  unless they've been told that price or a lower one. The notice has the price that's asked.
+- Nobody hears about a home that fits none of their saved searches.
 
 For the comparison, given both matchers' notices for a change, the missing and extra ones are
 exactly those that one sent more often than the other.
