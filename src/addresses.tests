@@ -24,6 +24,69 @@ test "neighbors are different homes" {
   expect Set.of(addresses.map(address => Addresses.home(address).key)).size == addresses.size
 }
 
+// Each row has the ways to write one word. No word of one row may be taken for another row's.
+const synonyms: List<List<Text>> = [
+  ["Street", "Saint", "St"],
+  ["Road", "Rd"],
+  ["Avenue", "Ave"],
+  ["Lane", "Ln"],
+  ["Drive", "Dr"],
+  ["Close", "Cl"],
+  ["Court", "Ct"],
+  ["Crescent", "Cres"],
+  ["Gardens", "Gdns"],
+  ["Place", "Pl"],
+  ["Square", "Sq"],
+  ["Terrace", "Ter"],
+  ["Flat", "Apartment", "Apt", "Unit"],
+  // These have no short form.
+  ["Way"],
+  ["Grove"],
+  ["Hill"],
+  ["Park"],
+  ["Row"],
+  ["Mews"],
+  ["Walk"],
+  ["Stream"],
+]
+
+fn is_same_home(one: Str, other: Str) -> Bool { Addresses.home(one) == Addresses.home(other) }
+
+test "a word is taken for its own short form, and for no other word" {
+  ones = each(synonyms)
+  for others in synonyms {
+    for one in ones {
+      for other in others {
+        expect is_same_home("14 Elm {one}, Oak", "14 Elm {other}, Oak") == (ones == others)
+        expect (Addresses.area("Oak {one}") == Addresses.area("Oak {other}")) == (ones == others)
+      }
+    }
+  }
+}
+
+test "a flat's number may come first or last" {
+  (word, number) = (each("Flat", "Apt.", "Unit"), each("2", "12", "B", "2b", "B2", "101"))
+  street = each("14 Elm St", "Rosebank", "14 Salt Flat Road")
+  expect is_same_home("{word} {number}, {street}, Oak", "{street}, {word} {number}, Oak")
+}
+
+// Returns an address's standard spelling.
+fn key_of(address: Str) -> Text { Addresses.home(address).key }
+
+test "only a flat and its number are moved" {
+  expect key_of("14 Elm St, Flat B, Oak") == "flat b 14 elm st, oak"
+  expect key_of("14 Flat Road, Oak") == "14 flat rd, oak"
+  expect key_of("14 Salt Flat Mews, Oak") == "14 salt flat mews, oak"
+  expect key_of("14 Elm St, Block B, Oak") == "14 elm st block b, oak"
+  expect key_of("14 Elm St, Garden Flat, Oak") == "14 elm st garden flat, oak"
+  expect key_of("Flat 2, Oak") == "flat 2, oak"
+}
+
+test "a mark is part of its word, and other punctuation parts words" {
+  expect key_of("14 O\u{308}lm St, Oak") == "14 o\u{308}lm st, oak"
+  expect key_of("14-A (Rear) O'Neil’s\u{a0}Yard, Oak") == "14 a rear oneils yard, oak"
+}
+
 test "a search's area is spelled as a home's is" {
   expect Addresses.area("SAINT  Albans") == Addresses.home("1 Flat Road, St. Albans").area
 }
