@@ -70,6 +70,11 @@ test "a flat's number may come first or last" {
   expect is_same_home("{word} {number}, {street}, Oak", "{street}, {word} {number}, Oak")
 }
 
+test "so may a number in several parts, or a letter of any alphabet" {
+  flat = each("Flat 2/1", "Flat 2-B", "Flat B 2", "Unit 3, Flat 2", "Flat Б", "Flat É")
+  expect is_same_home("{flat}, 14 Elm St, Oak", "14 Elm St, {flat}, Oak")
+}
+
 // Returns an address's standard spelling.
 fn key_of(address: Str) -> Text { Addresses.home(address).key }
 
@@ -79,6 +84,8 @@ test "only a flat and its number are moved" {
   expect key_of("14 Salt Flat Mews, Oak") == "14 salt flat mews, oak"
   expect key_of("14 Elm St, Block B, Oak") == "14 elm st block b, oak"
   expect key_of("14 Elm St, Garden Flat, Oak") == "14 elm st garden flat, oak"
+  expect key_of("Route 66, Flat 2/1, Oak") == "flat 2 1 route 66, oak"
+  expect key_of("14 Elm St, Flat GF, Oak") == "14 elm st flat gf, oak"
   expect key_of("Flat 2, Oak") == "flat 2, oak"
 }
 
@@ -101,4 +108,16 @@ test "an address needs a street and an area" {
 test "a home's key is an address of that home" (street: Text, area: Text) {
   home = Addresses.home("{street}, {area}") catch _ { return }
   expect Addresses.home(home.key) == home
+}
+
+// Generated text hardly ever has a flat in it.
+test "so is the key of any few words" {
+  var streets: List<Text> = [""]
+  for _ in 0..6 {
+    streets = streets.flat_map(start => ["apt", "2", "b", "elm"].map(word => "{start} {word}"))
+    for street in streets {
+      key = key_of("{street}, Oak")
+      expect key_of(key) == key and key.words().count() == street.words().count() + 1
+    }
+  }
 }

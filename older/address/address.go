@@ -6,6 +6,7 @@ import (
 	"slices"
 	"strings"
 	"unicode"
+	"unicode/utf8"
 )
 
 // Home is an address in its standard spelling. Two addresses name the same home exactly when their
@@ -69,15 +70,20 @@ func isSeparator(r rune) bool {
 	return !unicode.In(r, unicode.Letter, unicode.Number, unicode.Mark)
 }
 
-// flatFirst turns "14 elm st flat 2" into "flat 2 14 elm st". It leaves "14 flat rd" alone.
+// flatFirst turns "14 elm st flat 2" into "flat 2 14 elm st". It leaves "14 flat rd" alone. A flat
+// can take more than two words, as "flat 2 1" and "flat 3 flat 2" do.
 func flatFirst(street []string) []string {
-	last := len(street) - 1
-	if last < 2 || street[last-1] != "flat" || !isFlatNumber(street[last]) {
-		return street
+	start := len(street)
+	for i, word := range slices.Backward(street) {
+		if word == "flat" && i+1 < start {
+			start = i
+		} else if !isFlatNumber(word) {
+			break
+		}
 	}
-	return slices.Concat(street[last-1:], street[:last-1])
+	return slices.Concat(street[start:], street[:start])
 }
 
 func isFlatNumber(word string) bool {
-	return len(word) == 1 || strings.ContainsFunc(word, unicode.IsDigit)
+	return utf8.RuneCountInString(word) == 1 || strings.ContainsFunc(word, unicode.IsDigit)
 }
