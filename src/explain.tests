@@ -1,7 +1,9 @@
+import ./addresses { Home }
 import ./comparison { Split }
 import ./history { Line }
 import ./invent { World }
-import ./older { Fault }
+import ./matcher { Matcher }
+import ./older { Fault, OlderMatcher }
 import ./timeline
 
 const elm_street: Str = embed "../examples/elm-street.txt"
@@ -54,4 +56,105 @@ test "the events that are shown bring about the same difference on their own" {
     again = compared(difference.events.map(at => outcomes[at].step.line), fault)
     expect notices_on(difference.side, again[again.size - 1]).has(difference.notice)
   }
+}
+
+fn reasons(lines: [Str], fault: Fault) -> List<Text> {
+  paragraphs(compared(history.parse(lines.join("\n")), fault), 9)
+    .map(paragraph => { paragraph.lines()[1].trim_prefix("  The indexed matcher ") })
+}
+
+test "a reason gives the indexed matcher's past, where the older one's is different" {
+  cuts = ["save s ann -9 Oak", "list L 9 1 Elm, Oak", "reprice L 7", "reprice L 5"]
+  expect reasons(cuts, :once) == [
+    "sent one price cut notice, since a search fits and it beats 9.",
+    "sent one price cut notice, since a search fits and it beats 7.",
+  ]
+}
+
+// A slow model of the report. It asks the matchers itself, and looks back over the whole history.
+data Played { step: timeline.Step, older: List<Notice>, indexed: List<Notice> }
+
+fn play(lines: List<Line>, fault: Fault) -> List<Played> {
+  var older = OlderMatcher.start(fault), indexed = Matcher.new()
+  timeline.resolve(lines).map(step => {
+    Played { step, older: older.apply(step.line.event), indexed: indexed.apply(step.action) }
+  })
+}
+
+fn home_in(played: Played) -> Home? {
+  match played.step.action {
+    :listed(home, _) | :repriced(home, _, _) | :withdrawn(home) => home
+    :saved(_) | :dropped(_) => none
+  }
+}
+
+fn price_in(played: Played) -> Price? {
+  if played.step.action is :listed(_, price) | :repriced(_, _, price) { price } else { none }
+}
+
+// A planted fault only makes a difference at an offer that fits, or a relisting at the same price.
+fn model_reason(before: [Played], now: Played, person: Str) -> Text {
+  of_home = before.filter(played => home_in(played) == home_in(now))
+  told = of_home.flat_map(played => played.indexed).filter(notice => notice.person == person)
+  lowest = told.map(notice => notice.price).min()
+  if now.indexed.first_where(notice => notice.person == person) is some(notice) {
+    why = if lowest is some(price) { "it beats {price}" } else { "it's new to {person}" }
+    return "sent one {notice.kind.label} notice, since a search fits and {why}"
+  }
+
+  if now.step.action is :listed(_, price) and of_home.filter_map(price_in).last() == price {
+    return "told nobody, since the home was relisted at the same price"
+  }
+
+  "had already told {person} {lowest else panic("nothing else explains the silence")}"
+}
+
+fn model_paragraph(so_far: [Played], side: Str, notice: Notice) -> Text {
+  now = so_far[so_far.size - 1]
+  reason = model_reason(so_far[..so_far.size - 1], now, notice.person)
+  var text = "line {now.step.line.number}: {side} notice: {notice.summary()}"
+  text.add(" The indexed matcher {reason}. line event older indexed")
+  for played in so_far {
+    is_shown = match played.step.action {
+      :saved(search) | :dropped(search) =>
+        search.person == notice.person and home_in(now)?.area == search.area
+      else => home_in(played) == home_in(now)
+    }
+
+    if not is_shown { continue }
+    text.add(" {played.step.line.number} {played.step.line.event.line()}")
+    for sent in [played.older, played.indexed] {
+      labels = sent.filter(one => one.person == notice.person).map(one => one.kind.label)
+      text.add(if labels.is_empty() { " -" } else { " {labels.join(", ")}" })
+    }
+  }
+
+  text
+}
+
+fn unmatched(sent: [Notice], others: [Notice]) -> List<Notice> {
+  var left = copy sent
+  for other in others {
+    if left.find(other) is some(at) { left.remove(at) }
+  }
+
+  left
+}
+
+test "each paragraph has the model's heading, reason and events" (seed: Int, fault: Fault) {
+  lines = invent.history(seed, World { events: 120, people: 3, areas: 2 })
+  all_played = play(lines, fault)
+  var expected = List<Text>()
+  for at, played in all_played {
+    for notice in unmatched(played.older, played.indexed) {
+      expected.push(model_paragraph(all_played[..at + 1], "missing", notice))
+    }
+
+    for notice in unmatched(played.indexed, played.older) {
+      expected.push(model_paragraph(all_played[..at + 1], "extra", notice))
+    }
+  }
+
+  report = paragraphs(compared(lines, fault), 10_000)
+  expect report.map(paragraph => paragraph.words().list().join(" ")).sorted() == expected.sorted()
 }
