@@ -139,3 +139,44 @@ test "a trial's report names the command that gives its history" with scenarios 
     expect report.cut_text("\n\n").0 == alone.stdout.cut_text("\n\n").0
   })
 }
+
+// Returns the numbers in a report's table of totals, row by row.
+fn totals(report: Str) -> List<Int> {
+  report.words().filter_map(word => word.to_int()).first_items(12)
+}
+
+test "a trial's totals are those of each seed's history, added up" with scenarios {
+  fault = each(Fault.all)
+  with_tool(() => {
+    var sums = List.filled(12, 0)
+    for seed in 4..7 {
+      invented = run_command("invent --seed {seed} --events 100").stdout
+      alone = run_command("compare - --fault {fault.name} --show 0", input: invented)
+      for at, number in totals(alone.stdout) { sums[at] += number }
+    }
+
+    trial = run_command("trial --histories 3 --seed 4 --events 100 --fault {fault.name} --show 0")
+    expect totals(trial.stdout) == sums
+  })
+}
+
+test "a trial differs if any history does, and explains up to --show of them all" with scenarios {
+  with_tool(() => {
+    // Of seeds 2 to 5, the first and the last agree. The others have 1 and 4 differences.
+    result =
+      run_command("trial --histories 4 --seed 2 --events 40 --people 2 --fault once --show 3")
+    expect result.exit_code == 1 and result.stdout.count(" notice: ") == 3
+    expect result.stdout.lines().filter(line => line.starts_with("From ")).map(line => copy line)
+      == [3, 4].map(seed => "From `homes invent --seed {seed} --events 40 --people 2 --areas 3`:")
+    expect result.stdout.ends_with(
+      "5 notices over 160 events.\nExplained 3 of them. For more, raise --show.\n"
+    )
+  })
+}
+
+test "a comparison of a bad history prints nothing but the line" with scenarios {
+  with_tool(() => {
+    expect run_command("compare - --fault eager", input: "{elm_street}list L9 5 nowhere")
+      == refusal("line 18: an address ends with a comma and its area")
+  })
+}
