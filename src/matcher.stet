@@ -3,6 +3,7 @@ import ./addresses { Home }
 import ./history { Price }
 import ./news { Change }
 import ./notices { Notice, goes_to, is_one_each }
+import ./rules { asks }
 import ./search_index { Index }
 import ./timeline { Action, Search }
 
@@ -12,7 +13,14 @@ pub type Matcher {
   index: Index,
   last_asked: Map<Text, Price>,
   lowest_told: Map<Text, Map<Text, Price>>,
+  pub readonly past: ProofOnly<List<Action>>,
 }
+  // It remembers just what has happened.
+  claim every search: Search { @index.holds(search) == rules.is_saved(@past, search) }
+  claim every key: Text { @last_asked.get(key) == rules.last_asked(@past, key) }
+  claim every person: Text, key: Text {
+    @told(person, key) == rules.lowest_told(@past, person, key)
+  }
 
 spec fn Matcher.told(self, person: Text, home_key: Text) -> Price? {
   (try @lowest_told.get(home_key)).get(person)
@@ -32,29 +40,24 @@ spec fn Matcher.would_care(self, person: Text, home: Home, price: Price) -> Bool
     and if @told(person, home.key) is some(lowest) { price < lowest } else { true }
 }
 
-// The price that an action asks for this home, if it asks one.
-spec fn asks(action: Action, home_key: Text) -> Price? {
-  match action {
-    :listed(home, price) | :repriced(home, _, price) => if home.key == home_key {
-      price
-    } else {
-      none
-    }
-    :saved(_) | :dropped(_) | :withdrawn(_) => none
-  }
-}
-
 pub fn Matcher.new() -> Matcher {
+  claim result.past.is_empty()
   claim result.last_asked.is_empty() and result.lowest_told.is_empty()
   claim every search: Search { not result.index.holds(search) }
 
-  Matcher { index: Index.new(), last_asked: Map(), lowest_told: Map() }
+  Matcher { index: Index.new(), last_asked: Map(), lowest_told: Map(), past: proof_only([]) }
 }
 
 // Says what the action would be, if it were the next one.
 pub fn Matcher.classify(self, action: Action) -> Change { news.classify(action, @last_asked) }
 
 pub fn Matcher.apply(edit self, action: Action) -> List<Notice> {
+  // It sends each notice that's due after all that it has been given, once, and no other.
+  claim @past == old @past + [action]
+  claim every notice: Notice {
+    result.count_of(notice) == if rules.is_due(old @past, action, notice) { 1 } else { 0 }
+  }
+
   // Just the people who should hear do, once each, and they hear the price that's asked.
   claim is_one_each(result)
   claim every person: Text {
@@ -99,6 +102,7 @@ pub fn Matcher.apply(edit self, action: Action) -> List<Notice> {
   }
 
   change = @classify(action)
+  @past = proof_only(@past + [action])
   match action {
     :saved(search) => @index.add(search)
     :dropped(search) => @index.remove(search)

@@ -1,0 +1,132 @@
+// Who hears what, said only in terms of a history's events. The matcher is proved to follow this,
+// so it shares no code with it. `past` is all that has happened so far, oldest first.
+import ./addresses { Home }
+import ./history { Price }
+import ./notices { Kind, Notice }
+import ./timeline { Action, Search }
+
+// The price that an action asks for this home, if it asks one.
+pub spec fn asks(action: Action, home_key: Text) -> Price? {
+  match action {
+    :listed(home, price) | :repriced(home, _, price) => if home.key == home_key {
+      price
+    } else {
+      none
+    }
+    :saved(_) | :dropped(_) | :withdrawn(_) => none
+  }
+}
+
+pub spec fn last_asked(past: [Action], home_key: Text) -> Price? {
+  last = past.last() else return none
+  asks(last, home_key) else last_asked(past[..past.size - 1], home_key)
+}
+
+pub spec fn is_saved(past: [Action], search: Search) -> Bool {
+  last = past.last() else return false
+  last == :saved(search) or (last != :dropped(search) and is_saved(past[..past.size - 1], search))
+}
+
+// What a notice of the action would be called. It's none if the action is news to nobody.
+pub spec fn news_kind(past: [Action], action: Action) -> Kind? {
+  match action {
+    :listed(home, price) => match last_asked(past, home.key) {
+      none => :new_home
+      some(asked) => if price == asked { none } else { :relisting }
+    }
+    :repriced(_, from, to) => if to < from { :price_cut } else { none }
+    :saved(_) | :dropped(_) | :withdrawn(_) => none
+  }
+}
+
+pub spec fn wants(past: [Action], person: Text, home: Home, price: Price) -> Bool {
+  any search: Search {
+    is_saved(past, search)
+      and search.person == person
+      and search.area == home.area
+      and search.low <= price <= search.high
+  }
+}
+
+// The lowest price of any news about the home that has fitted one of this person's searches.
+// `news_is_due` shows that it's the lowest that they've been told.
+pub spec fn lowest_told(past: [Action], person: Text, home_key: Text) -> Price? {
+  last = past.last() else return none
+  earlier = past[..past.size - 1]
+  lowest = lowest_told(earlier, person, home_key)
+  if last is :listed(home, price) | :repriced(home, _, price)
+      and home.key == home_key
+      and news_kind(earlier, last) is not none
+      and wants(earlier, person, home, price) {
+    min(price, lowest else price)
+  } else {
+    lowest
+  }
+}
+
+pub spec fn is_due(past: [Action], action: Action, notice: Notice) -> Bool {
+  action is :listed(home, price) | :repriced(home, _, price)
+    and notice.price == price
+    and news_kind(past, action) == notice.kind
+    and wants(past, notice.person, home, price)
+    and if lowest_told(past, notice.person, home.key) is some(lowest) {
+      price < lowest
+    } else {
+      true
+    }
+}
+
+// True if this notice is due at this position of the history, and is about this home.
+pub spec fn was_told(past: [Action], at: Int, home_key: Text, notice: Notice) -> Bool {
+  0 <= at < past.size
+    and asks(past[at], home_key) is not none
+    and is_due(past[..at], past[at], notice)
+}
+
+// No price that a person was told is below `lowest_told`, and they were told that one.
+pub proof fn lowest_is_lowest(past: [Action], person: Text, home_key: Text) {
+  claim every at: Int, notice: Notice {
+    if was_told(past, at, home_key, notice) and notice.person == person {
+      lowest_told(past, person, home_key) is some(lowest) and lowest <= notice.price
+    }
+  }
+
+  claim if lowest_told(past, person, home_key) is some(price) {
+    any at: Int, kind: Kind { was_told(past, at, home_key, Notice { person, kind, price }) }
+  }
+
+  if past.size > 0 { lowest_is_lowest(past[..past.size - 1], person, home_key) }
+}
+
+// The harm of pestering: over a whole history, each notice that a person gets about a home is at a
+// lower price than every earlier one.
+pub proof fn prices_only_fall(
+  past: [Action],
+  at: Int,
+  home_key: Text,
+  first: Notice,
+  action: Action,
+  next: Notice,
+) {
+  require was_told(past, at, home_key, first), first.person == next.person
+  require is_due(past, action, next), asks(action, home_key) is not none
+  claim next.price < first.price
+
+  lowest_is_lowest(past, first.person, home_key)
+}
+
+// The harm of silence: someone whose search fits a piece of news hears it, unless they've already
+// been told as good a price for that home.
+pub proof fn news_is_due(past: [Action], action: Action, home: Home, notice: Notice) {
+  require action is :listed(offered, price) | :repriced(offered, _, price)
+    and offered == home
+    and price == notice.price
+  require news_kind(past, action) == notice.kind, wants(past, notice.person, home, notice.price)
+  claim is_due(past, action, notice) or any at: Int, earlier: Notice {
+    was_told(past, at, home.key, earlier)
+      and earlier.person == notice.person
+      and earlier.price <= notice.price
+  }
+
+  lowest_is_lowest(past, notice.person, home.key)
+}
