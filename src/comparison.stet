@@ -3,7 +3,8 @@ import ./matcher { Matcher }
 import ./news { Change }
 import ./notices { Notice }
 import ./older { Fault, OlderMatcher }
-import ./timeline { Step }
+import ./rules
+import ./timeline { Action, Step }
 
 // The notices for one event. Only the older matcher sent the missing ones, and only the indexed
 // one sent the extra ones.
@@ -24,9 +25,48 @@ fn sent_to(person: Str, sent: [Notice]) -> List<Notice> {
 // `change` is what the indexed matcher took the event to be.
 pub data Outcome { step: Step, change: Change, split: Split }
 
+pub spec fn actions(outcomes: [Outcome]) -> [Action] {
+  outcomes.map(outcome => outcome.step.action)
+}
+
+// True if the outcome shows just how the older matcher's notices differ from those that are due.
+spec fn is_exact(past: [Action], outcome: Outcome, older: [Notice]) -> Bool {
+  every notice: Notice {
+    sent = older.count_of(notice)
+    due = if rules.is_due(past, outcome.step.action, notice) { 1 } else { 0 }
+    outcome.split.agreed.count_of(notice) == min(sent, due)
+      and outcome.split.missing.count_of(notice) == max(sent - due, 0)
+      and outcome.split.extra.count_of(notice) == max(due - sent, 0)
+  }
+}
+
 pub fn run(take steps: List<Step>, fault: Fault?) -> List<Outcome> {
+  claim result.map(outcome => outcome.step) == old steps
+
+  // One older matcher is given each event once, in order, and each outcome is about its answer.
+  claim OlderMatcher.start.calls.size == 1
+  claim before OlderMatcher.start(planted) { planted == fault }
+  claim OlderMatcher.apply.calls.size == result.size
+  claim every at, outcome in result {
+    call = OlderMatcher.apply.calls[at]
+    call.args.event == outcome.step.line.event
+      and call.result is some(sent)
+      and is_exact(actions(result)[..at], outcome, sent)
+  }
+
   var older = OlderMatcher.start(fault), indexed = Matcher.new(), outcomes = List<Outcome>()
-  for step in take steps {
+  for done, step in take steps {
+    invariant outcomes.map(outcome => outcome.step) == (old steps)[..done]
+    invariant indexed.past == actions(outcomes)
+    invariant OlderMatcher.start.calls.size == 1
+    invariant OlderMatcher.apply.calls.size == outcomes.size
+    invariant every at, outcome in outcomes {
+      call = OlderMatcher.apply.calls[at]
+      call.args.event == outcome.step.line.event
+        and call.result is some(sent)
+        and is_exact(actions(outcomes)[..at], outcome, sent)
+    }
+
     change = indexed.classify(step.action)
     sent = split(older.apply(step.line.event), indexed.apply(step.action))
     outcomes.push(Outcome { step, change, split: sent })
