@@ -29,6 +29,10 @@ pub spec fn actions(outcomes: [Outcome]) -> [Action] {
   outcomes.map(outcome => outcome.step.action)
 }
 
+pub spec fn difference_count(outcomes: [Outcome]) -> Int {
+  outcomes.sum(outcome => outcome.split.missing.size + outcome.split.extra.size)
+}
+
 // True if the outcome shows just how the older matcher's notices differ from those that are due.
 spec fn is_exact(past: [Action], outcome: Outcome, older: [Notice]) -> Bool {
   every notice: Notice {

@@ -95,7 +95,15 @@ fn print_lines(text: Str) {
   for line in text.lines() { print(line) }
 }
 
+// True if no comparison so far has found a missing or an extra notice.
+spec fn all_agree() -> Bool {
+  every comparison.run returned outcomes { comparison.difference_count(outcomes) == 0 }
+}
+
 fn compare(take steps: List<Step>, options: CompareOptions) -> u8 {
+  claim comparison.run.calls.size == 1
+  claim result == if all_agree() { 0 } else { 1 }
+
   outcomes = comparison.run(steps, options.fault)
   paragraphs = explain.paragraphs(outcomes, options.show)
   for paragraph in paragraphs { print_lines("{paragraph}\n") }
@@ -106,8 +114,14 @@ fn compare(take steps: List<Step>, options: CompareOptions) -> u8 {
 }
 
 fn trial(histories: Count, first: Invention, options: CompareOptions) -> u8 {
+  claim comparison.run.calls.size == histories
+  claim result == if all_agree() { 0 } else { 1 }
+
   var tally = Tally.new(), shown: Size = 0
   for index in 0..histories {
+    invariant comparison.run.calls.size == index
+    invariant (tally.differences() == 0) == all_agree()
+
     invention = Invention { ..first, seed: first.seed +% index }  // Any 64 bits are a seed.
     steps = timeline.resolve(invention.lines()) catch e {
       panic("an invented history is possible, but line {e.number} wasn't")
@@ -140,6 +154,10 @@ fn run(command: Command) -> u8 {
 }
 
 fn main() -> u8 {
+  claim if comparison.run called {
+    result == if all_agree() { 0 } else { 1 }
+  }
+
   homes = cli.read<Homes>("homes") catch e { return cli.report(e) }
   run(homes.command) catch e {
     message = match e {

@@ -1,31 +1,78 @@
 // Counts the notices of one comparison or many.
 import unicode
-import ./comparison { Outcome }
-import ./notices { Kind }
+import ./comparison { Outcome, difference_count }
+import ./notices { Kind, Notice }
 
-type Counts { agreed: Size = 0, missing: Size = 0, extra: Size = 0 }
+// How many notices there are of each kind.
+type Counts { by_kind: List<Size> = List.filled(Kind.all.size, 0) }
+  claim @by_kind.size == Kind.all.size
 
-pub type Tally { events: Size, by_kind: List<Counts> }
+fn Counts.of(self, kind: Kind) -> Size { @by_kind[Int(kind)] }
 
-pub fn Tally.new() -> Tally {
-  Tally { events: 0, by_kind: List.filled(Kind.all.size, Counts {}) }
-}
+fn Counts.total(self) -> Int { @by_kind.sum() }
 
-pub fn Tally.add(edit self, outcomes: [Outcome]) {
-  @events += outcomes.size
-  for outcome in outcomes {
-    for notice in outcome.split.agreed { @by_kind[Int(notice.kind)].agreed += 1 }
-    for notice in outcome.split.missing { @by_kind[Int(notice.kind)].missing += 1 }
-    for notice in outcome.split.extra { @by_kind[Int(notice.kind)].extra += 1 }
+spec fn of_kind(sent: [Notice], kind: Kind) -> Int { sent.count(notice => notice.kind == kind) }
+
+fn Counts.add(edit self, sent: [Notice]) {
+  claim @total() == (old self).total() + sent.size
+  claim every kind: Kind { @of(kind) == (old self).of(kind) + of_kind(sent, kind) }
+
+  for at, notice in sent {
+    invariant @by_kind.sum() == (old @by_kind).sum() + at
+    invariant every kind: Kind { @of(kind) == (old self).of(kind) + of_kind(sent[..at], kind) }
+
+    @by_kind[Int(notice.kind)] += 1
   }
 }
 
-pub fn Tally.differences(self) -> Int { @by_kind.sum(counts => counts.missing + counts.extra) }
+pub type Tally { events: Size, agreed: Counts, missing: Counts, extra: Counts }
+
+pub fn Tally.new() -> Tally {
+  claim result.events == 0 and result.differences() == 0
+  claim every kind: Kind {
+    result.agreed.of(kind) == 0 and result.missing.of(kind) == 0 and result.extra.of(kind) == 0
+  }
+
+  Tally { events: 0, agreed: Counts {}, missing: Counts {}, extra: Counts {} }
+}
+
+// True if the tally is the earlier one with these outcomes' notices added, each under its kind.
+spec fn Tally.adds(self, earlier: Tally, outcomes: [Outcome]) -> Bool {
+  every kind: Kind {
+    @agreed.of(kind)
+        == earlier.agreed.of(kind) + outcomes.sum(one => of_kind(one.split.agreed, kind))
+      and @missing.of(kind)
+        == earlier.missing.of(kind) + outcomes.sum(one => of_kind(one.split.missing, kind))
+      and @extra.of(kind)
+        == earlier.extra.of(kind) + outcomes.sum(one => of_kind(one.split.extra, kind))
+  }
+}
+
+pub fn Tally.add(edit self, outcomes: [Outcome]) {
+  claim @events == old @events + outcomes.size
+  claim @differences() == (old self).differences() + difference_count(outcomes)
+  claim @adds(old self, outcomes)
+
+  @events += outcomes.size
+  for at, outcome in outcomes {
+    invariant @missing.by_kind.sum() + @extra.by_kind.sum()
+      == (old @missing).by_kind.sum()
+        + (old @extra).by_kind.sum()
+        + difference_count(outcomes[..at])
+    invariant @adds(old self, outcomes[..at])
+
+    @agreed.add(outcome.split.agreed)
+    @missing.add(outcome.split.missing)
+    @extra.add(outcome.split.extra)
+  }
+}
+
+pub fn Tally.differences(self) -> Int { @missing.total() + @extra.total() }
 
 pub fn Tally.summary(self) -> Text {
   var rows: List<List<Text>> = [["", "older", "indexed", "missing", "extra"]]
   for kind in Kind.all {
-    Counts { agreed, missing, extra } = @by_kind[Int(kind)]
+    (agreed, missing, extra) = (@agreed.of(kind), @missing.of(kind), @extra.of(kind))
     numbers = [agreed + missing, agreed + extra, missing, extra].map(n => n.with_commas())
     rows.push(["{kind.label}"] + numbers)
   }
