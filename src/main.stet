@@ -80,6 +80,10 @@ fn print_notices(step: Step, take sent: List<Notice>) {
 }
 
 fn list_notices(steps: [Step], options: NoticesOptions) -> u8 {
+  // The matchers agree, so no test of the output could tell that the wrong one was asked.
+  claim OlderMatcher.apply.calls.size == if options.older { steps.size } else { 0 }
+  claim Matcher.apply.calls.size == if options.older { 0 } else { steps.size }
+
   if options.older {
     var older = OlderMatcher.start(none)
     for step in steps { print_notices(step, older.apply(step.line.event)) }
