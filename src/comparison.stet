@@ -1,5 +1,5 @@
 // Gives one history to both matchers, and finds where their notices differ.
-import ./matcher { Matcher }
+import ./matcher { Matcher, describes }
 import ./news { Change }
 import ./notices { Notice }
 import ./older { Fault, OlderMatcher }
@@ -15,6 +15,10 @@ pub fn Split.older_to(self, person: Str) -> List<Notice> {
 }
 
 pub fn Split.indexed_to(self, person: Str) -> List<Notice> {
+  claim every notice: Notice {
+    result.has(notice) == (notice.person == person and (@agreed.has(notice) or @extra.has(notice)))
+  }
+
   sent_to(person, @agreed) + sent_to(person, @extra)
 }
 
@@ -44,8 +48,21 @@ spec fn is_exact(past: [Action], outcome: Outcome, older: [Notice]) -> Bool {
   }
 }
 
+// True if the outcome has just what the indexed matcher made of its event, and sent.
+pub spec fn is_faithful_after(past: [Action], outcome: Outcome) -> Bool {
+  describes(outcome.change, past, outcome.step.action) and every notice: Notice {
+    (outcome.split.agreed.has(notice) or outcome.split.extra.has(notice))
+      == rules.is_due(past, outcome.step.action, notice)
+  }
+}
+
+pub spec fn is_faithful(outcomes: [Outcome]) -> Bool {
+  every at, outcome in outcomes { is_faithful_after(actions(outcomes)[..at], outcome) }
+}
+
 pub fn run(take steps: List<Step>, fault: Fault?) -> List<Outcome> {
   claim result.map(outcome => outcome.step) == old steps
+  claim is_faithful(result)
 
   // One older matcher is given each event once, in order, and each outcome is about its answer.
   claim OlderMatcher.start.calls.size == 1
@@ -61,6 +78,7 @@ pub fn run(take steps: List<Step>, fault: Fault?) -> List<Outcome> {
   var older = OlderMatcher.start(fault), indexed = Matcher.new(), outcomes = List<Outcome>()
   for done, step in take steps {
     invariant outcomes.map(outcome => outcome.step) == (old steps)[..done]
+    invariant is_faithful(outcomes)
     invariant indexed.past == actions(outcomes)
     invariant OlderMatcher.start.calls.size == 1
     invariant OlderMatcher.apply.calls.size == outcomes.size

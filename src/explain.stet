@@ -1,9 +1,11 @@
 // Explains each missing or extra notice, with the events that led to it.
 import unicode
-import ./comparison { Outcome, difference_count }
+import ./comparison { Outcome, actions, difference_count, is_faithful }
 import ./history { Price }
+import ./matcher { describes }
 import ./news
-import ./notices { Notice }
+import ./notices { Kind, Notice }
+import ./rules
 import ./timeline { Action }
 
 type Side = missing | extra
@@ -15,8 +17,18 @@ type Difference { side: Side, notice: Notice, at: Size, events: List<Size> }
 // What an event is about.
 type Topic = home(key: Text) | searches(person: Text, area: Text)
 
+// What the indexed matcher did for one person at one event, and why.
+type Reason =
+  | same_price
+  | not_a_cut
+  | no_price
+  | sent(kind: Kind, lowest_told: Price?)
+  | already_told(Price)
+  | no_search
+
 // Returns a paragraph for each of the first `limit` differences.
 pub fn paragraphs(outcomes: [Outcome], limit: Size) -> List<Text> {
+  proved require is_faithful(outcomes)
   claim result.size == min(limit, difference_count(outcomes))
 
   differences(outcomes, limit).map(difference => paragraph(difference, outcomes))
@@ -86,6 +98,8 @@ fn topic_and_area(action: Action) -> (Topic, Text) {
 }
 
 fn paragraph(difference: Difference, outcomes: [Outcome]) -> Text {
+  proved require is_faithful(outcomes), is_real(difference, outcomes)
+
   person = difference.notice.person
   var rows: List<List<Text>> = [["line", "event", "older", "indexed"]]
   for at in difference.events {
@@ -98,13 +112,9 @@ fn paragraph(difference: Difference, outcomes: [Outcome]) -> Text {
     ])
   }
 
-  earlier = difference.events.filter(at => at < difference.at)
-  told = earlier.flat_map(at => outcomes[at].split.indexed_to(person))
-  lowest = told.map(notice => notice.price).min()
-  own = outcomes[difference.at]
-  heading = "line {own.step.line.number}: {difference.side.name} notice"
-  body =
-    "The indexed matcher {decision(own, person, lowest)}.\n" + unicode.format_table(rows, [:right])
+  heading = "line {outcomes[difference.at].step.line.number}: {difference.side.name} notice"
+  body = "The indexed matcher {reason_for(difference, outcomes).words(person)}.\n"
+    + unicode.format_table(rows, [:right])
 
   "{heading}: {difference.notice.summary()}\n" + body.lines().map(line => "  {line}\n").join("")
 }
@@ -113,26 +123,81 @@ fn kinds(sent: [Notice]) -> Text {
   if sent.is_empty() { "-" } else { sent.map(notice => notice.kind.label).join(", ") }
 }
 
-// Says what the indexed matcher did for this person, and why.
-fn decision(outcome: Outcome, person: Str, lowest_told: Price?) -> Text {
+fn reason_for(difference: Difference, outcomes: [Outcome]) -> Reason {
+  proved require is_faithful(outcomes), is_real(difference, outcomes)
+  claim is_true(
+    result,
+    actions(outcomes)[..difference.at],
+    outcomes[difference.at].step.action,
+    difference.notice.person,
+  )
+
+  (outcome, person) = (outcomes[difference.at], difference.notice.person)
   offer = match outcome.change {
     :offer(offer) => offer
-    :same_price => return "told nobody, since the home was relisted at the same price"
-    :not_a_cut => return "told nobody, since the price didn't go down"
-    :no_price => return "told nobody, since no home was offered"
+    :same_price => return :same_price
+    :not_a_cut => return :not_a_cut
+    :no_price => return :no_price
   }
 
-  if not outcome.split.indexed_to(person).is_empty() {
-    why = if lowest_told is some(lowest) { "it beats {lowest}" } else { "it's new to {person}" }
-    return "sent one {offer.kind.label} notice, since a search fits and {why}"
-  }
-
+  lowest_told = lowest_told_before(difference, outcomes)
+  spec due = Notice { person, kind: offer.kind, price: offer.price }
+  spec past = actions(outcomes)[..difference.at]
+  prove comparison.is_faithful_after(past, outcome)
+  prove rules.is_due(past, outcome.step.action, due)
+    == (outcome.split.agreed.has(due) or outcome.split.extra.has(due))
+  if not outcome.split.indexed_to(person).is_empty() { return :sent(offer.kind, lowest_told) }
   if lowest_told is some(lowest) and not news.beats(offer.price, lowest) {
-    return "had already told {person} {lowest}"
+    return :already_told(lowest)
   }
 
-  // The claims on Matcher.apply leave only this reason for silence.
-  "found no search of {person}'s that fits"
+  :no_search
+}
+
+// The lowest price that the indexed matcher had told this person for the home.
+fn lowest_told_before(difference: Difference, outcomes: [Outcome]) -> Price? {
+  spec past = actions(outcomes)[..difference.at]
+  spec person = difference.notice.person
+  spec key = offered_key(outcomes[difference.at].step.action) else ""
+  proved require is_faithful(outcomes), is_real(difference, outcomes)
+  proved require offered_key(outcomes[difference.at].step.action) is not none
+  claim result == rules.lowest_told(past, person, key)
+
+  earlier = difference.events.filter(at => at < difference.at)
+  told = earlier.flat_map(at => outcomes[at].split.indexed_to(difference.notice.person))
+  prove every at in 0..difference.at {
+    every notice: Notice {
+      (earlier.has(at) and outcomes[at].split.indexed_to(person).has(notice))
+        == (notice.person == person and rules.was_told(past, at, key, notice))
+    }
+  } by {
+    shown_is_told(difference, outcomes, key, at)
+  }
+
+  prove every notice in told {
+    notice.person == person and any at: Int { rules.was_told(past, at, key, notice) }
+  }
+
+  prove every at: Int, notice: Notice {
+    if notice.person == person and rules.was_told(past, at, key, notice) { told.has(notice) }
+  }
+
+  proof rules.lowest_is_lowest(past, person, key)
+  told.map(notice => notice.price).min()
+}
+
+fn Reason.words(self, person: Str) -> Text {
+  match self {
+    :same_price => "told nobody, since the home was relisted at the same price"
+    :not_a_cut => "told nobody, since the price didn't go down"
+    :no_price => "told nobody, since no home was offered"
+    :sent(kind, lowest_told) => {
+      why = if lowest_told is some(lowest) { "it beats {lowest}" } else { "it's new to {person}" }
+      "sent one {kind.label} notice, since a search fits and {why}"
+    }
+    :already_told(lowest) => "had already told {person} {lowest}"
+    :no_search => "found no search of {person}'s that fits"
+  }
 }
 
 // The rest is for the claims.
@@ -172,4 +237,39 @@ spec fn is_real(difference: Difference, outcomes: [Outcome]) -> Bool {
     } else {
       true
     }
+}
+
+// True if all that a reason says is so, by the rules.
+spec fn is_true(reason: Reason, past: [Action], action: Action, person: Text) -> Bool {
+  match reason {
+    :same_price => describes(:same_price, past, action)
+    :not_a_cut => describes(:not_a_cut, past, action)
+    :no_price => describes(:no_price, past, action)
+    :sent(kind, lowest) => action is :listed(home, price) | :repriced(home, _, price)
+      and rules.is_due(past, action, Notice { person, kind, price })
+      and rules.lowest_told(past, person, home.key) == lowest
+    :already_told(lowest) => action is :listed(home, price) | :repriced(home, _, price)
+      and rules.lowest_told(past, person, home.key) == lowest
+      and lowest <= price
+    :no_search => action is :listed(home, price) | :repriced(home, _, price)
+      and not rules.wants(past, person, home, price)
+  }
+}
+
+spec fn offered_key(action: Action) -> Text? {
+  if action is :listed(home, _) | :repriced(home, _, _) { home.key } else { none }
+}
+
+// The events that are shown have all the earlier notices about the home, and no others.
+proof fn shown_is_told(difference: Difference, outcomes: [Outcome], key: Text, at: Size) {
+  require is_faithful(outcomes), is_real(difference, outcomes), at < difference.at
+  require offered_key(outcomes[difference.at].step.action) == key
+  claim every notice: Notice {
+    (difference.events.has(at)
+        and (outcomes[at].split.agreed.has(notice) or outcomes[at].split.extra.has(notice)))
+      == rules.was_told(actions(outcomes)[..difference.at], at, key, notice)
+  }
+
+  prove actions(outcomes)[..difference.at][..at] == actions(outcomes)[..at]
+  prove comparison.is_faithful_after(actions(outcomes)[..at], outcomes[at])
 }

@@ -149,6 +149,11 @@ fn conclude(tally: Tally, shown: Size) -> u8 {
 }
 
 fn run(command: Command) -> u8 {
+  claim if fails { comparison.run never called }
+  claim if succeeds and comparison.run called {
+    result == if all_agree() { 0 } else { 1 }
+  }
+
   match command {
     :trial(size, invention, options) => trial(size.histories, invention, options)
     :compare(file, options) => compare(read_history(file), options)

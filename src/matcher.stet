@@ -49,7 +49,22 @@ pub fn Matcher.new() -> Matcher {
 }
 
 // Says what the action would be, if it were the next one.
-pub fn Matcher.classify(self, action: Action) -> Change { news.classify(action, @last_asked) }
+pub fn Matcher.classify(self, action: Action) -> Change {
+  claim describes(result, @past, action)
+
+  news.classify(action, @last_asked)
+}
+
+pub spec fn describes(change: Change, past: [Action], action: Action) -> Bool {
+  match change {
+    :offer(offer) => action is :listed(home, price) | :repriced(home, _, price)
+      and (offer.home, offer.price) == (home, price)
+      and rules.news_kind(past, action) == offer.kind
+    :same_price => action is :listed(home, price) and rules.last_asked(past, home.key) == price
+    :not_a_cut => action is :repriced(_, from, to) and to >= from
+    :no_price => action is :saved(_) | :dropped(_) | :withdrawn(_)
+  }
+}
 
 pub fn Matcher.apply(edit self, action: Action) -> List<Notice> {
   // It sends each notice that's due after all that it has been given, once, and no other.
