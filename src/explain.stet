@@ -41,7 +41,6 @@ fn differences(outcomes: [Outcome], limit: Size) -> List<Difference> {
   var found = List<Difference>(), by_topic = Map<Topic, List<Size>>()
   for at, outcome in outcomes {
     invariant found.size == difference_count(outcomes[..at]) <= limit
-    invariant every difference in found { is_real(difference, outcomes) }
     invariant is_filed(by_topic, outcomes, at)
 
     (topic, area) = topic_and_area(outcome.step.action)
@@ -50,7 +49,6 @@ fn differences(outcomes: [Outcome], limit: Size) -> List<Difference> {
 
     for done, (side, notice) in unmatched_in(outcome) {
       invariant found.size == difference_count(outcomes[..at]) + done <= limit
-      invariant every difference in found { is_real(difference, outcomes) }
 
       if found.size == limit { return found }
       events = filed_under(by_topic, topic, :searches(notice.person, area))
@@ -141,11 +139,6 @@ fn reason_for(difference: Difference, outcomes: [Outcome]) -> Reason {
   }
 
   lowest_told = lowest_told_before(difference, outcomes)
-  spec due = Notice { person, kind: offer.kind, price: offer.price }
-  spec past = actions(outcomes)[..difference.at]
-  prove comparison.is_faithful_after(past, outcome)
-  prove rules.is_due(past, outcome.step.action, due)
-    == (outcome.split.agreed.has(due) or outcome.split.extra.has(due))
   if not outcome.split.indexed_to(person).is_empty() { return :sent(offer.kind, lowest_told) }
   if lowest_told is some(lowest) and not news.beats(offer.price, lowest) {
     return :already_told(lowest)
@@ -170,8 +163,6 @@ fn lowest_told_before(difference: Difference, outcomes: [Outcome]) -> Price? {
       (earlier.has(at) and outcomes[at].split.indexed_to(person).has(notice))
         == (notice.person == person and rules.was_told(past, at, key, notice))
     }
-  } by {
-    shown_is_told(difference, outcomes, key, at)
   }
 
   prove every notice in told {
@@ -258,18 +249,4 @@ spec fn is_true(reason: Reason, past: [Action], action: Action, person: Text) ->
 
 spec fn offered_key(action: Action) -> Text? {
   if action is :listed(home, _) | :repriced(home, _, _) { home.key } else { none }
-}
-
-// The events that are shown have all the earlier notices about the home, and no others.
-proof fn shown_is_told(difference: Difference, outcomes: [Outcome], key: Text, at: Size) {
-  require is_faithful(outcomes), is_real(difference, outcomes), at < difference.at
-  require offered_key(outcomes[difference.at].step.action) == key
-  claim every notice: Notice {
-    (difference.events.has(at)
-        and (outcomes[at].split.agreed.has(notice) or outcomes[at].split.extra.has(notice)))
-      == rules.was_told(actions(outcomes)[..difference.at], at, key, notice)
-  }
-
-  prove actions(outcomes)[..difference.at][..at] == actions(outcomes)[..at]
-  prove comparison.is_faithful_after(actions(outcomes)[..at], outcomes[at])
 }

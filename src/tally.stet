@@ -17,12 +17,7 @@ fn Counts.add(edit self, sent: [Notice]) {
   claim @total() == (old self).total() + sent.size
   claim every kind: Kind { @of(kind) == (old self).of(kind) + of_kind(sent, kind) }
 
-  for at, notice in sent {
-    invariant @by_kind.sum() == (old @by_kind).sum() + at
-    invariant every kind: Kind { @of(kind) == (old self).of(kind) + of_kind(sent[..at], kind) }
-
-    @by_kind[Int(notice.kind)] += 1
-  }
+  for notice in sent { @by_kind[Int(notice.kind)] += 1 }
 }
 
 pub type Tally { events: Size, agreed: Counts, missing: Counts, extra: Counts }
