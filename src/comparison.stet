@@ -34,6 +34,11 @@ pub spec fn actions(outcomes: [Outcome]) -> [Action] {
 }
 
 pub spec fn difference_count(outcomes: [Outcome]) -> Int {
+  claim result >= 0
+  claim (result == 0) == every outcome in outcomes {
+    outcome.split.missing.is_empty() and outcome.split.extra.is_empty()
+  }
+
   outcomes.sum(outcome => outcome.split.missing.size + outcome.split.extra.size)
 }
 

@@ -106,6 +106,7 @@ spec fn all_agree() -> Bool {
 
 fn compare(take steps: List<Step>, options: CompareOptions) -> u8 {
   claim comparison.run.calls.size == 1
+  claim before comparison.run(given, fault) { given == old steps and fault == options.fault }
   claim result == if all_agree() { 0 } else { 1 }
 
   outcomes = comparison.run(steps, options.fault)
@@ -143,6 +144,8 @@ fn trial(histories: Count, first: Invention, options: CompareOptions) -> u8 {
 }
 
 fn conclude(tally: Tally, shown: Size) -> u8 {
+  claim result == if tally.differences() == 0 { 0 } else { 1 }
+
   print_lines(tally.summary())
   if shown < tally.differences() { print("Explained {shown} of them. For more, raise --show.") }
   if tally.differences() == 0 { 0 } else { exit_different }
@@ -150,6 +153,7 @@ fn conclude(tally: Tally, shown: Size) -> u8 {
 
 fn run(command: Command) -> u8 {
   claim if fails { comparison.run never called }
+  claim if succeeds and command is :trial(_, _, _) | :compare(_, _) { comparison.run called }
   claim if succeeds and comparison.run called {
     result == if all_agree() { 0 } else { 1 }
   }
@@ -163,6 +167,7 @@ fn run(command: Command) -> u8 {
 }
 
 fn main() -> u8 {
+  // The exit code never hides a difference, and never makes one up.
   claim if comparison.run called {
     result == if all_agree() { 0 } else { 1 }
   }

@@ -127,6 +127,12 @@ pub fn Matcher.apply(edit self, action: Action) -> List<Notice> {
 
   :offer(offer) = change else return []
   people = @index.hunters(offer.home.area, offer.price)
+
+  // The index and the rules agree on who wants the home.
+  prove every person: Text {
+    people.has(person) == rules.wants(old @past, person, offer.home, offer.price)
+  }
+
   edit told = @lowest_told.get_or_insert(offer.home.key, Map())
   news.tell(edit told, people, offer)
 }
