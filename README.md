@@ -59,29 +59,53 @@ skipped.
 
 Ids and people are one word each, and prices are whole numbers. A range includes both ends, and
 either may be left out. An address has its area after its last comma. Address matching ignores case,
-punctuation, common short forms such as Rd and Apt, and whether the flat comes first or last.
-NOTES.md has the finer points of what counts as news.
+punctuation, common short forms such as Rd and Apt, and whether a flat such as 2, B or 2/1 comes
+first or last. NOTES.md has the finer points of that, and of what counts as news.
 
 ## What's proved
-For the indexed matcher, on every change:
-- Nobody gets more than one notice.
-- A relisting at the price last asked for the home is sent to nobody.
-- Someone who has been told about a home hears again only below the lowest price they were told.
-- A new home, a cut or a relisting at another price reaches everyone who has a search that fits it,
-  unless they've been told that price or a lower one. The notice has the price that's asked.
-- Nobody hears about a home that fits none of their saved searches.
+The proofs start from a history's parsed lines, and end at values that are ready to print. They take
+"the same home" and "the same area" from the Go address matching, whatever it answers. They're about
+runs that finish, so they don't rule out a panic or running out of memory.
 
-For the comparison, given both matchers' notices for a change, the missing and extra ones are
-exactly those that one sent more often than the other.
+Of a history's events:
+- Each is about the search or home that its id was last opened for, and a new price is judged
+  against that listing's previous one.
+- A history is accepted unless an event is impossible or the Go code refuses an address or an area.
+  It's then refused with the number of the first such line.
+
+Of the indexed matcher, over a whole history:
+- Nobody gets more than one notice for a change.
+- A relisting at the price last asked for the home is sent to nobody.
+- Each notice that a person gets about a home is at a lower price than all their earlier ones.
+- A new home, a cut or a relisting at another price reaches everyone who has a search that fits it,
+  unless they've been told that price or a lower one. Nothing else is sent.
+- Nobody hears about a home that fits none of their saved searches.
+- A notice has the price that's asked, and is rightly called a new home, a price cut or a relisting.
+
+Of a comparison:
+- The older matcher is given each event once, in order. Whatever it sends, the missing and extra
+  notices are exactly how that differs from the rules above.
+- The agreed, missing and extra notices of a history are each counted once, under their kind.
+- Once `compare` or `trial` has compared anything, its exit code is 1 if any history had a missing or
+  an extra notice, and 0 if none had.
+- Each difference that's explained is a real one, and comes with just the events so far of that home
+  and of that person's searches in its area. The reason that's chosen for it is true of the indexed
+  matcher, and so is the price that the reason quotes.
+
+`notices` is also proved to ask only the matcher that was chosen.
 
 ## What's only tested
-- All the Go code, including the address matching, which decides what "the same home" is above.
-- Reading a history, and working out each event's search, home and previous price.
-- Whether a notice is called a new home, a price cut or a relisting.
-- Feeding the two matchers, the report's events, reasons and totals, and the invented histories.
+- All the Go code: the older matcher, and the address matching. Both matchers share the address
+  matching, so a comparison can't show a mistake in it. Its own tests set every short form against
+  every other, and try flats first and last. NOTES.md has its known limits.
+- Reading the command line and a history's text, and that nothing is printed before a refusal.
+- Everything that's printed: the lines of `notices`, a report's words, its older and indexed columns,
+  and the table of totals.
+- That a report explains the earliest differences, and each of them once.
+- The invented histories, and that a trial takes each seed in turn and adds up their totals.
 
-Both matchers are tested against a separate, slow model of the rules. The events in a report are
-tested to bring about the same difference on their own.
+Both matchers are tested against a separate, slow model of the rules, and the report against another.
+The events in a report are tested to bring about the same difference on their own.
 
 ## Size
 On 200,000 invented events with 20,000 people in 500 areas, `notices` took 0.7 s and 110 MB, and
@@ -90,4 +114,4 @@ is held in memory, and a comparison takes about as long as the older matcher doe
 
 ## The code
 older/ is the Go module, which src/older.go and src/addresses.go connect to the command. For the
-replacement, start at src/matcher.stet.
+replacement, start at src/matcher.stet. src/rules.stet has the rules that it's proved to follow.
