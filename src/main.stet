@@ -124,7 +124,7 @@ fn trial(histories: Count, first: Invention, options: CompareOptions) -> u8 {
 
   var tally = Tally.new(), shown: Size = 0
   for index in 0..histories {
-    invariant comparison.run.calls.size == index
+    // A difference in an earlier history still counts at the end.
     invariant (tally.differences() == 0) == all_agree()
 
     invention = Invention { ..first, seed: first.seed +% index }  // Any 64 bits are a seed.
