@@ -86,11 +86,11 @@ Of a comparison:
 - The older matcher is given each event once, in order. Whatever it sends, the missing and extra
   notices are exactly how that differs from the rules above.
 - The agreed, missing and extra notices of a history are each counted once, under their kind.
-- Once `compare` or `trial` has compared anything, its exit code is 1 if any history had a missing or
-  an extra notice, and 0 if none had.
-- Each difference that's explained is a real one, and comes with just the events so far of that home
-  and of that person's searches in its area. The reason that's chosen for it is true of the indexed
-  matcher, and so is the price that the reason quotes.
+- Once `compare` or `trial` has compared anything, its exit code is 1 if any history had a missing
+  or an extra notice, and 0 if none had.
+- Each difference that's explained is a real one. At a listing or a new price, it comes with just
+  the events so far of that home and of that person's searches in its area. The reason that's chosen
+  for it is true of the indexed matcher, and so is the price that the reason quotes.
 
 `notices` is also proved to ask only the matcher that was chosen.
 
@@ -99,13 +99,13 @@ Of a comparison:
   matching, so a comparison can't show a mistake in it. Its own tests set every short form against
   every other, and try flats first and last. NOTES.md has its known limits.
 - Reading the command line and a history's text, and that nothing is printed before a refusal.
-- Everything that's printed: the lines of `notices`, a report's words, its older and indexed columns,
-  and the table of totals.
+- Everything that's printed: the lines of `notices`, a report's words, its older and indexed
+  columns, and the table of totals.
 - That a report explains the earliest differences, and each of them once.
 - The invented histories, and that a trial takes each seed in turn and adds up their totals.
 
-Both matchers are tested against a separate, slow model of the rules, and the report against another.
-The events in a report are tested to bring about the same difference on their own.
+Both matchers are tested against a separate, slow model of the rules, and the report against
+another. The events in a report are tested to bring about the same difference on their own.
 
 ## Size
 On 200,000 invented events with 20,000 people in 500 areas, `notices` took 0.7 s and 110 MB, and
