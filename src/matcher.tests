@@ -55,6 +55,17 @@ test "a relisting at the same price is news to nobody, and at another price to n
     ]
 }
 
+test "a relisting at its own price isn't news, even if a second agent once asked another" {
+  expect heard([
+    "list A 7 1 Elm, Oak",
+    "list B 8 1 Elm, Oak",
+    "withdraw B",
+    "save a ann - Oak",
+    "withdraw A",
+    "list A 7 1 Elm, Oak",
+  ]) == []
+}
+
 test "a cut has to beat the lowest price that each person was told" {
   expect heard([
     "save a ann - Oak",
