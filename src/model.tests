@@ -99,3 +99,26 @@ test "both matchers send just what the model sends" (first: [Want], rounds: [[Mo
   expect by_indexed.sorted() == model.notices.sorted()
   expect by_older.sorted() == model.notices.sorted()
 }
+
+// This is about the harm, so it takes only a history from the model, and none of its notices.
+test "listing homes again at their own prices tells nobody" (rounds: [[Move; 6]], skipped: u8) {
+  var model = Model {}
+  for round in rounds {
+    for move in round { model.play(move) }
+  }
+
+  // A newcomer would hear of any news. Some listings are withdrawn, and all are listed once more.
+  var lines = model.lines + ["save new-oak cy - Oak", "save new-ash cy - Ash"]
+  start = lines.size
+  for at, (house, agent) in model.listed.keys() {
+    if ((skipped >> at) & 1) == 0 { lines.push("withdraw {house.name}-{agent.name}") }
+  }
+
+  for (house, _), price in model.listed { lines.push("list L{lines.size} {price} {house.first}") }
+
+  var older = OlderMatcher.start(none), indexed = Matcher.new()
+  for at, step in timeline.resolve(history.parse(lines.join("\n"))) {
+    sent = (older.apply(step.line.event), indexed.apply(step.action))
+    if at >= start { expect sent.0.is_empty() and sent.1.is_empty() }
+  }
+}
