@@ -23,7 +23,8 @@
 6. The comparison never hides a missing or extra notice, and never makes one up.
 
 ## Other rules
-- "The same price" is the price that was last asked for the home, under any listing.
+- A home has a new price when one of its listings changes price, or it's listed at another price.
+  README.md says what the same price is.
 - A relisting at another price is judged like a cut: it's news to those who were never told about
   the home, and to those who were only told higher prices.
 - A cut is a price below that listing's own previous price. It's news to someone who was never told.

@@ -75,7 +75,8 @@ Of a history's events:
 
 Of the indexed matcher, over a whole history:
 - Nobody gets more than one notice for a change.
-- A relisting at the price last asked for the home is sent to nobody.
+- A relisting at the same price is sent to nobody. That's the price of any open listing of the home,
+  or of one that was withdrawn since the home last had a new price.
 - Each notice that a person gets about a home is at a lower price than all their earlier ones.
 - A new home, a cut or a relisting at another price reaches everyone who has a search that fits it,
   unless they've been told that price or a lower one. Nothing else is sent.

@@ -91,7 +91,7 @@ fn notices_on(side: Side, outcome: Outcome) -> [Notice] {
 fn topic_and_area(action: Action) -> (Topic, Text) {
   match action {
     :saved(search) | :dropped(search) => (:searches(search.person, search.area), search.area)
-    :listed(home, _) | :repriced(home, _, _) | :withdrawn(home) => (:home(home.key), home.area)
+    :listed(home, _) | :repriced(home, _, _) | :withdrawn(home, _) => (:home(home.key), home.area)
   }
 }
 
@@ -196,7 +196,7 @@ fn Reason.words(self, person: Str) -> Text {
 spec fn is_about(action: Action, topic: Topic) -> Bool {
   match action {
     :saved(search) | :dropped(search) => topic == :searches(search.person, search.area)
-    :listed(home, _) | :repriced(home, _, _) | :withdrawn(home) => topic == :home(home.key)
+    :listed(home, _) | :repriced(home, _, _) | :withdrawn(home, _) => topic == :home(home.key)
   }
 }
 

@@ -83,13 +83,27 @@ fn play(lines: List<Line>, fault: Fault) -> List<Played> {
 
 fn home_in(played: Played) -> Home? {
   match played.step.action {
-    :listed(home, _) | :repriced(home, _, _) | :withdrawn(home) => home
+    :listed(home, _) | :repriced(home, _, _) | :withdrawn(home, _) => home
     :saved(_) | :dropped(_) => none
   }
 }
 
-fn price_in(played: Played) -> Price? {
-  if played.step.action is :listed(_, price) | :repriced(_, _, price) { price } else { none }
+// The prices that a home was on offer for, just after its last new price.
+fn same_prices(of_home: [Played]) -> List<Price> {
+  var open = Map<Text, Price>(), prices = List<Price>()
+  for played in of_home {
+    match played.step.line.event {
+      :list(new) => {
+        open[new.id] = new.price
+        if not prices.has(new.price) { prices = open.values() }
+      }
+      :reprice(id, price) => if open.put(id, price) != price { prices = open.values() }
+      :withdraw(id) => _ = open.swap_remove(id)
+      :save(_) | :drop(_) => {}
+    }
+  }
+
+  prices
 }
 
 // A planted fault only makes a difference at an offer that fits, or a relisting at the same price.
@@ -102,7 +116,7 @@ fn model_reason(before: [Played], now: Played, person: Str) -> Text {
     return "sent one {notice.kind.label} notice, since a search fits and {why}"
   }
 
-  if now.step.action is :listed(_, price) and of_home.filter_map(price_in).last() == price {
+  if now.step.action is :listed(_, price) and same_prices(of_home).has(price) {
     return "told nobody, since the home was relisted at the same price"
   }
 

@@ -1,5 +1,6 @@
 // The indexed matcher, which replaces the older one.
 import ./addresses { Home }
+import ./asking { Asking }
 import ./history { Price }
 import ./news { Change }
 import ./notices { Notice, goes_to, is_one_each }
@@ -11,13 +12,22 @@ import ./timeline { Action, Search }
 // them, or a home that's withdrawn and relisted would be news again.
 pub type Matcher {
   index: Index,
-  last_asked: Map<Text, Price>,
+  homes: Map<Text, Asking>,
   lowest_told: Map<Text, Map<Text, Price>>,
   pub readonly past: ProofOnly<List<Action>>,
 }
   // It remembers just what has happened.
   claim every search: Search { @index.holds(search) == rules.is_saved(@past, search) }
-  claim every key: Text { @last_asked.get(key) == rules.last_asked(@past, key) }
+  claim every key: Text { @homes.has(key) == rules.is_known(@past, key) }
+  claim every key: Text, price: Price {
+    (@homes.get(key)?.open_at(price) else 0) == rules.open_at(@past, key, price)
+  }
+
+  claim every key: Text, price: Price {
+    (@homes.get(key)?.was_withdrawn_at(price) else false)
+      == rules.was_withdrawn_at(@past, key, price)
+  }
+
   claim every person: Text, key: Text {
     @told(person, key) == rules.lowest_told(@past, person, key)
   }
@@ -29,9 +39,10 @@ spec fn Matcher.told(self, person: Text, home_key: Text) -> Price? {
 // The rules, in SPEC.md's terms. This shares nothing with the code in news.stet that it checks.
 spec fn Matcher.should_hear(self, person: Text, action: Action) -> Bool {
   match action {
-    :listed(home, price) => @last_asked.get(home.key) != price and @would_care(person, home, price)
+    :listed(home, price) =>
+      not rules.is_same_price(@past, home.key, price) and @would_care(person, home, price)
     :repriced(home, from, to) => to < from and @would_care(person, home, to)
-    :saved(_) | :dropped(_) | :withdrawn(_) => false
+    :saved(_) | :dropped(_) | :withdrawn(_, _) => false
   }
 }
 
@@ -42,17 +53,17 @@ spec fn Matcher.would_care(self, person: Text, home: Home, price: Price) -> Bool
 
 pub fn Matcher.new() -> Matcher {
   claim result.past.is_empty()
-  claim result.last_asked.is_empty() and result.lowest_told.is_empty()
+  claim result.homes.is_empty() and result.lowest_told.is_empty()
   claim every search: Search { not result.index.holds(search) }
 
-  Matcher { index: Index.new(), last_asked: Map(), lowest_told: Map(), past: proof_only([]) }
+  Matcher { index: Index.new(), homes: Map(), lowest_told: Map(), past: proof_only([]) }
 }
 
 // Says what the action would be, if it were the next one.
 pub fn Matcher.classify(self, action: Action) -> Change {
   claim describes(result, @past, action)
 
-  news.classify(action, @last_asked)
+  news.classify(action, @homes)
 }
 
 pub spec fn describes(change: Change, past: [Action], action: Action) -> Bool {
@@ -60,9 +71,9 @@ pub spec fn describes(change: Change, past: [Action], action: Action) -> Bool {
     :offer(offer) => action is :listed(home, price) | :repriced(home, _, price)
       and (offer.home, offer.price) == (home, price)
       and rules.news_kind(past, action) == offer.kind
-    :same_price => action is :listed(home, price) and rules.last_asked(past, home.key) == price
+    :same_price => action is :listed(home, price) and rules.is_same_price(past, home.key, price)
     :not_a_cut => action is :repriced(_, from, to) and to >= from
-    :no_price => action is :saved(_) | :dropped(_) | :withdrawn(_)
+    :no_price => action is :saved(_) | :dropped(_) | :withdrawn(_, _)
   }
 }
 
@@ -85,7 +96,7 @@ pub fn Matcher.apply(edit self, action: Action) -> List<Notice> {
 
   // The harms: nobody is pestered with a relisting at the same price, or with a price that's no
   // better than one that they have, and nobody's lowest price is ever lost.
-  claim if action is :listed(home, price) and (old @last_asked).get(home.key) == price {
+  claim if action is :listed(home, price) and rules.is_same_price(old @past, home.key, price) {
     result.is_empty()
   }
 
@@ -107,10 +118,6 @@ pub fn Matcher.apply(edit self, action: Action) -> List<Notice> {
       }
   }
 
-  claim every key: Text {
-    @last_asked.get(key) == (asks(action, key) else (old @last_asked).get(key))
-  }
-
   claim every search: Search {
     @index.holds(search)
       == (action == :saved(search) or (action != :dropped(search) and (old @index).holds(search)))
@@ -121,8 +128,9 @@ pub fn Matcher.apply(edit self, action: Action) -> List<Notice> {
   match action {
     :saved(search) => @index.add(search)
     :dropped(search) => @index.remove(search)
-    :listed(home, price) | :repriced(home, _, price) => @last_asked[home.key] = price
-    :withdrawn(_) => {}
+    :listed(home, price) => @homes.get_or_insert(home.key, Asking.new()).list(price)
+    :repriced(home, from, to) => @homes.get_or_insert(home.key, Asking.new()).reprice(from, to)
+    :withdrawn(home, price) => @homes.get_or_insert(home.key, Asking.new()).withdraw(price)
   }
 
   :offer(offer) = change else return []

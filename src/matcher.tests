@@ -66,6 +66,18 @@ test "a relisting at its own price isn't news, even if a second agent once asked
   ]) == []
 }
 
+test "a withdrawn listing's price is news again once the home has had a new one" {
+  new_price = each("reprice B 9", "list C 9 1 Elm, Oak")
+  expect heard([
+    "list A 7 1 Elm, Oak",
+    "list B 8 1 Elm, Oak",
+    "withdraw A",
+    new_price,
+    "save a ann - Oak",
+    "list A 7 1 Elm, Oak",
+  ]) == ["6: ann, relisting at 7"]
+}
+
 test "a cut has to beat the lowest price that each person was told" {
   expect heard([
     "save a ann - Oak",

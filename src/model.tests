@@ -25,7 +25,7 @@ type Model {
   lines: List<Text> = [],
   wants: List<(Int, Want)> = [],
   listed: Map<(House, Agent), Int> = Map(),
-  asked: List<(House, Int)> = [],
+  same_prices: Map<House, List<Int>> = Map(),  // what was on offer just after its last new price
   told: List<(Person, House, Int)> = [],
   notices: List<Text> = [],
 }
@@ -47,19 +47,17 @@ fn Model.play(edit self, move: Move) {
 
 fn Model.ask(edit self, house: House, agent: Agent, price: Int) {
   id = "{house.name}-{agent.name}"
-  if @listed.get((house, agent)) is some(before) {
+  if @listed.put((house, agent), price) is some(before) {
     @lines.push("reprice {id} {price}")
+    if price == before { return }
     if price < before { @announce(house, "price_cut", price) }
   } else {
     @lines.push("list {id} {price} {if agent == :first { house.first } else { house.second }}")
-    match @asked.filter(ask => ask.0 == house).last() {
-      none => @announce(house, "new_home", price)
-      some(ask) => if ask.1 != price { @announce(house, "relisting", price) }
-    }
+    if @same_prices.get(house) is some(prices) and prices.has(price) { return }
+    @announce(house, if @same_prices.has(house) { "relisting" } else { "new_home" }, price)
   }
 
-  @listed[(house, agent)] = price
-  @asked.push((house, price))
+  @same_prices[house] = Agent.all.filter_map(other => @listed.get((house, other)))
 }
 
 fn Model.announce(edit self, house: House, kind: Str, price: Int) {

@@ -1,5 +1,6 @@
 // Decides whether a change is news at all, and then to whom.
 import ./addresses { Home }
+import ./asking { Asking }
 import ./history { Price }
 import ./notices { Kind, Notice, goes_to, is_one_each }
 import ./timeline { Action }
@@ -9,19 +10,19 @@ pub data Offer { home: Home, kind: Kind, price: Price }
 
 pub type Change = offer(Offer) | same_price | not_a_cut | no_price
 
-// `last_asked` has the latest price of each home that has ever been listed, by its key.
-pub fn classify(action: Action, last_asked: Map<Text, Price>) -> Change {
+// `homes` has each home that has ever been listed, by its key.
+pub fn classify(action: Action, homes: Map<Text, Asking>) -> Change {
   match action {
     :listed(home, price) => {
-      asked = last_asked.get(home.key) else return :offer(Offer { home, kind: :new_home, price })
-      if price == asked { :same_price } else { :offer(Offer { home, kind: :relisting, price }) }
+      asking = homes.get(home.key) else return :offer(Offer { home, kind: :new_home, price })
+      if asking.has(price) { :same_price } else { :offer(Offer { home, kind: :relisting, price }) }
     }
     :repriced(home, from, to) => if to < from {
       :offer(Offer { home, kind: :price_cut, price: to })
     } else {
       :not_a_cut
     }
-    :saved(_) | :dropped(_) | :withdrawn(_) => :no_price
+    :saved(_) | :dropped(_) | :withdrawn(_, _) => :no_price
   }
 }
 

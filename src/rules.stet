@@ -13,13 +13,46 @@ pub spec fn asks(action: Action, home_key: Text) -> Price? {
     } else {
       none
     }
-    :saved(_) | :dropped(_) | :withdrawn(_) => none
+    :saved(_) | :dropped(_) | :withdrawn(_, _) => none
   }
 }
 
-pub spec fn last_asked(past: [Action], home_key: Text) -> Price? {
-  last = past.last() else return none
-  asks(last, home_key) else last_asked(past[..past.size - 1], home_key)
+pub spec fn is_known(past: [Action], home_key: Text) -> Bool {
+  last = past.last() else return false
+  (last is :listed(home, _) | :repriced(home, _, _) | :withdrawn(home, _) and home.key == home_key)
+    or is_known(past[..past.size - 1], home_key)
+}
+
+// How many listings of the home are open at this price.
+pub spec fn open_at(past: [Action], home_key: Text, price: Price) -> Int {
+  last = past.last() else return 0
+  opens = asks(last, home_key) == price
+  closes = last is :repriced(home, from, _) | :withdrawn(home, from)
+    and (home.key, from) == (home_key, price)
+  open_at(past[..past.size - 1], home_key, price)
+    + (if opens { 1 } else { 0 })
+    - (if closes { 1 } else { 0 })
+}
+
+// True if a listing of the home was withdrawn at this price, and the home has had no new price
+// since.
+pub spec fn was_withdrawn_at(past: [Action], home_key: Text, price: Price) -> Bool {
+  last = past.last() else return false
+  earlier = past[..past.size - 1]
+  match last {
+    :withdrawn(home, asked) if home.key == home_key and asked == price => true
+    :repriced(home, from, to) if home.key == home_key and from != to => false
+    :listed(home, asked)
+      if home.key == home_key
+        and open_at(earlier, home_key, asked) <= 0
+        and not was_withdrawn_at(earlier, home_key, asked) => false
+    else => was_withdrawn_at(earlier, home_key, price)
+  }
+}
+
+// True if listing the home at this price would be a relisting at the same price.
+pub spec fn is_same_price(past: [Action], home_key: Text, price: Price) -> Bool {
+  open_at(past, home_key, price) > 0 or was_withdrawn_at(past, home_key, price)
 }
 
 pub spec fn is_saved(past: [Action], search: Search) -> Bool {
@@ -30,12 +63,15 @@ pub spec fn is_saved(past: [Action], search: Search) -> Bool {
 // What a notice of the action would be called. It's none if the action is news to nobody.
 pub spec fn news_kind(past: [Action], action: Action) -> Kind? {
   match action {
-    :listed(home, price) => match last_asked(past, home.key) {
-      none => :new_home
-      some(asked) => if price == asked { none } else { :relisting }
+    :listed(home, price) => if is_same_price(past, home.key, price) {
+      none
+    } else if is_known(past, home.key) {
+      :relisting
+    } else {
+      :new_home
     }
     :repriced(_, from, to) => if to < from { :price_cut } else { none }
-    :saved(_) | :dropped(_) | :withdrawn(_) => none
+    :saved(_) | :dropped(_) | :withdrawn(_, _) => none
   }
 }
 
@@ -129,4 +165,15 @@ pub proof fn news_is_due(past: [Action], action: Action, home: Home, notice: Not
   }
 
   lowest_is_lowest(past, notice.person, home.key)
+}
+
+// The harm of bumping: whatever came before, a home that's withdrawn and listed again at that price
+// is news to nobody, so long as no price is asked for it in between.
+pub proof fn bumping_is_silent(past: [Action], at: Int, home: Home, price: Price) {
+  require 0 <= at < past.size, past[at] == :withdrawn(home, price)
+  require every later in at + 1..past.size { asks(past[later], home.key) is none }
+  claim was_withdrawn_at(past, home.key, price)
+  claim every notice: Notice { not is_due(past, :listed(home, price), notice) }
+
+  if at < past.size - 1 { bumping_is_silent(past[..past.size - 1], at, home, price) }
 }

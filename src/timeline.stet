@@ -11,7 +11,7 @@ pub type Action =
   | dropped(Search)
   | listed(home: Home, price: Price)
   | repriced(home: Home, from: Price, to: Price)
-  | withdrawn(Home)
+  | withdrawn(home: Home, price: Price)
 
 pub data Step { line: Line, action: Action }
 
@@ -104,7 +104,7 @@ fn Open.apply(edit self, event: Event) -> Action {
     }
     :withdraw(id) => {
       listing = @listings.swap_remove(id) else fail Impossible { problem: "{id} isn't listed" }
-      :withdrawn(listing.home)
+      :withdrawn(listing.home, listing.price)
     }
   }
 }
@@ -148,8 +148,8 @@ spec fn means(before: [Step], event: Event, action: Action) -> Bool {
     :list(new) => action is :listed(_, price) and price == new.price
     :reprice(id, price) => open_listing(before, id) is some(listing)
       and action == :repriced(listing.home, listing.price, price)
-    :withdraw(id) =>
-      open_listing(before, id) is some(listing) and action == :withdrawn(listing.home)
+    :withdraw(id) => open_listing(before, id) is some(listing)
+      and action == :withdrawn(listing.home, listing.price)
   }
 }
 

@@ -10,7 +10,7 @@ fn problem_in(text: Str) -> Text {
 test "a listing's events are about its home, and know the price before" {
   home = Addresses.home("1 Elm Street, Oak")
   expect actions("list L1 9 1 Elm St, OAK\nreprice L1 7\nreprice L1 8\nwithdraw L1")
-    == [:listed(home, 9), :repriced(home, 9, 7), :repriced(home, 7, 8), :withdrawn(home)]
+    == [:listed(home, 9), :repriced(home, 9, 7), :repriced(home, 7, 8), :withdrawn(home, 8)]
 }
 
 test "a drop is about the search that was saved" {

@@ -43,8 +43,9 @@ const (
 )
 
 type listing struct {
-	home  address.Home
-	price int
+	home      address.Home
+	price     int
+	withdrawn bool
 }
 
 // sentLog has every notice about one home, by person.
@@ -52,19 +53,20 @@ type sentLog map[string][]Notice
 
 // Matcher isn't safe for concurrent use.
 type Matcher struct {
-	fault     Fault
-	searches  []Search
-	listings  map[string]listing
-	lastAsked map[address.Home]int
-	sent      map[address.Home]sentLog
+	fault    Fault
+	searches []Search
+	listings map[string]*listing
+	// Each home's open listings, and those that were withdrawn since it last had a new price.
+	recent map[address.Home][]*listing
+	sent   map[address.Home]sentLog
 }
 
 func New(fault Fault) *Matcher {
 	return &Matcher{
-		fault:     fault,
-		listings:  map[string]listing{},
-		lastAsked: map[address.Home]int{},
-		sent:      map[address.Home]sentLog{},
+		fault:    fault,
+		listings: map[string]*listing{},
+		recent:   map[address.Home][]*listing{},
+		sent:     map[address.Home]sentLog{},
 	}
 }
 
@@ -92,40 +94,50 @@ func (m *Matcher) List(id, rawAddress string, price int) ([]Notice, error) {
 	if err != nil {
 		return nil, err
 	}
-	asked, known := m.lastAsked[home]
-	m.listings[id] = listing{home, price}
-	m.lastAsked[home] = price
-	switch {
-	case !known:
-		return m.announce(home, NewHome, price), nil
-	case price != asked:
+	recent, known := m.recent[home]
+	samePrice := slices.ContainsFunc(recent, func(other *listing) bool { return other.price == price })
+	m.listings[id] = &listing{home: home, price: price}
+	m.recent[home] = append(recent, m.listings[id])
+	if samePrice {
+		return nil, nil
+	}
+	m.forgetWithdrawn(home)
+	if known {
 		return m.announce(home, Relisting, price), nil
 	}
-	return nil, nil
+	return m.announce(home, NewHome, price), nil
 }
 
 func (m *Matcher) Reprice(id string, price int) ([]Notice, error) {
-	before, ok := m.listings[id]
+	repriced, ok := m.listings[id]
 	if !ok {
 		return nil, fmt.Errorf("%s isn't listed", id)
 	}
-	m.listings[id] = listing{before.home, price}
-	m.lastAsked[before.home] = price
-	if price >= before.price {
+	before := repriced.price
+	repriced.price = price
+	if price != before {
+		m.forgetWithdrawn(repriced.home)
+	}
+	if price >= before {
 		return nil, nil
 	}
-	return m.announce(before.home, PriceCut, price), nil
+	return m.announce(repriced.home, PriceCut, price), nil
+}
+
+func (m *Matcher) forgetWithdrawn(home address.Home) {
+	m.recent[home] = slices.DeleteFunc(m.recent[home], func(old *listing) bool { return old.withdrawn })
 }
 
 func (m *Matcher) Withdraw(id string) error {
-	withdrawn, ok := m.listings[id]
+	closed, ok := m.listings[id]
 	if !ok {
 		return fmt.Errorf("%s isn't listed", id)
 	}
 	delete(m.listings, id)
+	closed.withdrawn = true
 	if m.fault == Forgetful {
-		delete(m.lastAsked, withdrawn.home)
-		delete(m.sent, withdrawn.home)
+		delete(m.recent, closed.home)
+		delete(m.sent, closed.home)
 	}
 	return nil
 }
