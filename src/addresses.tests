@@ -75,6 +75,11 @@ test "so may a number in several parts, or a letter of any alphabet" {
   expect is_same_home("{flat}, 14 Elm St, Oak", "14 Elm St, {flat}, Oak")
 }
 
+test "so may a flat that has a name" {
+  flat = each("Flat GF", "Flat Two", "Flat No. 2", "Garden Flat")
+  expect is_same_home("{flat}, 14 Elm St, Oak", "14 Elm St, {flat}, Oak")
+}
+
 // Returns an address's standard spelling.
 fn key_of(address: Str) -> Text { Addresses.home(address).key }
 
