@@ -80,6 +80,22 @@ test "so may a flat that has a name" {
   expect is_same_home("{flat}, 14 Elm St, Oak", "14 Elm St, {flat}, Oak")
 }
 
+// Every run of one to `most` of these words.
+fn phrases(words: [Str], most: Int) -> List<Text> {
+  if most == 0 { return [] }
+  starts = [copy ""] + phrases(words, most - 1)
+  starts.flat_map(start => words.map(word => "{start} {word}"))
+}
+
+test "whatever a flat and its street are called, the flat may come first or last" {
+  words = ["apt", "2", "gf", "elm"]
+  for flat in phrases(words, 3).filter(phrase => phrase.contains("apt")) {
+    for street in phrases(words, 3) {
+      expect is_same_home("{flat}, {street}, Oak", "{street}, {flat}, Oak")
+    }
+  }
+}
+
 // Returns an address's standard spelling.
 fn key_of(address: Str) -> Text { Addresses.home(address).key }
 
