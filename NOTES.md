@@ -9,10 +9,8 @@
 3. **Should the older module have bugs?** SPEC.md gives it none, so it follows the same rules by
    its own method, and any difference is a real finding. Faults can be switched on in it, to show
    what a report looks like and that the comparison notices them.
-4. **Should the address matching be made cleverer?** SPEC.md keeps it, and it has two limits. It
-   can't tell "Flat GF" or "Flat Two" from a street such as Flat Lane, so that flat is one home when
-   it's written first and another when it's last. And it ignores punctuation, so "Flat 2/1, 14 Elm
-   St" and "Flat 2, 1-14 Elm St" are one home.
+4. **Should the address matching be made cleverer?** SPEC.md keeps it. It ignores punctuation, so
+   "Flat 2/1, 14 Elm St" and "Flat 2, 1-14 Elm St" are one home.
 
 ## Rules that must always hold
 1. I get at most one notice per change, however many of my searches match.
@@ -35,7 +33,7 @@
 - A history with a bad line, an unreadable address or an impossible event is refused whole, with
   that line's number, before anything else is printed.
 - Address matching doesn't forgive typos or accents. People's names and ids have to match exactly.
-- A flat is the same first or last if each part of its number is one letter or has a digit, as in
-  Flat B or Flat 2/1.
+- If a street has the word Flat, Apt, Apartment or Unit, any words may move from its start to its
+  end. Otherwise their order matters.
 - Punctuation other than an apostrophe counts as a space, so 14-A is 14 A and not 14A.
 - A notice whose kind or price differs between the matchers is both missing and extra.

@@ -59,8 +59,8 @@ skipped.
 
 Ids and people are one word each, and prices are whole numbers. A range includes both ends, and
 either may be left out. An address has its area after its last comma. Address matching ignores case,
-punctuation, common short forms such as Rd and Apt, and whether a flat such as 2, B or 2/1 comes
-first or last. NOTES.md has the finer points of that, and of what counts as news.
+punctuation, common short forms such as Rd and Apt, and whether a flat comes first or last.
+NOTES.md has the finer points of that, and of what counts as news.
 
 ## What's proved
 The proofs start from a history's parsed lines, and end at values that are ready to print. They take

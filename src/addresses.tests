@@ -99,15 +99,26 @@ test "whatever a flat and its street are called, the flat may come first or last
 // Returns an address's standard spelling.
 fn key_of(address: Str) -> Text { Addresses.home(address).key }
 
-test "only a flat and its number are moved" {
-  expect key_of("14 Elm St, Flat B, Oak") == "flat b 14 elm st, oak"
+test "words only move if there's a flat, and then they keep their order round a ring" {
+  expect key_of("Flat B, 14 Elm St, Oak") == "14 elm st flat b, oak"
+  expect key_of("14 Elm St, Flat B, Oak") == "14 elm st flat b, oak"
   expect key_of("14 Flat Road, Oak") == "14 flat rd, oak"
   expect key_of("14 Salt Flat Mews, Oak") == "14 salt flat mews, oak"
   expect key_of("14 Elm St, Block B, Oak") == "14 elm st block b, oak"
+  expect key_of("Block B, 14 Elm St, Oak") == "block b 14 elm st, oak"
   expect key_of("14 Elm St, Garden Flat, Oak") == "14 elm st garden flat, oak"
-  expect key_of("Route 66, Flat 2/1, Oak") == "flat 2 1 route 66, oak"
+  expect key_of("Route 66, Flat 2/1, Oak") == "1 route 66 flat 2, oak"
   expect key_of("14 Elm St, Flat GF, Oak") == "14 elm st flat gf, oak"
-  expect key_of("Flat 2, Oak") == "flat 2, oak"
+  expect key_of("Flat 2, Oak") == "2 flat, oak"
+}
+
+test "a street's key is the least of its rotations if it has a flat, and otherwise itself" {
+  for street in phrases(["flat", "2", "st"], 8) {
+    words = street.words().list()
+    starts = if words.has("flat") { words.size } else { 1 }
+    rotations = List.filled_by(starts, at => (words[at..] + words[..at]).join(" "))
+    expect key_of("{street}, Oak") == "{rotations.sorted()[0]}, oak"
+  }
 }
 
 test "a mark is part of its word, and other punctuation parts words" {

@@ -6,7 +6,6 @@ import (
 	"slices"
 	"strings"
 	"unicode"
-	"unicode/utf8"
 )
 
 // Home is an address in its standard spelling. Two addresses name the same home exactly when their
@@ -34,9 +33,12 @@ func Parse(text string) (Home, error) {
 	if err != nil {
 		return Home{}, err
 	}
-	street := flatFirst(words(text[:comma]))
+	street := words(text[:comma])
 	if len(street) == 0 {
 		return Home{}, errors.New("the address has no street")
+	}
+	if slices.Contains(street, "flat") {
+		street = leastRotation(street)
 	}
 	return Home{Street: strings.Join(street, " "), Area: area}, nil
 }
@@ -70,20 +72,23 @@ func isSeparator(r rune) bool {
 	return !unicode.In(r, unicode.Letter, unicode.Number, unicode.Mark)
 }
 
-// flatFirst turns "14 elm st flat 2" into "flat 2 14 elm st". It leaves "14 flat rd" alone. A flat
-// can take more than two words, as "flat 2 1" and "flat 3 flat 2" do.
-func flatFirst(street []string) []string {
-	start := len(street)
-	for i, word := range slices.Backward(street) {
-		if word == "flat" && i+1 < start {
-			start = i
-		} else if !isFlatNumber(word) {
-			break
+// leastRotation takes the words as a ring, and starts it where it sorts first. So "flat gf 14 elm
+// st" and "14 elm st flat gf" come out alike, with no guess at where the flat's name ends.
+func leastRotation(words []string) []string {
+	ring := slices.Concat(words, words)
+	start := 0
+	for rival := 1; rival < len(words); {
+		same := 0
+		for same < len(words) && ring[start+same] == ring[rival+same] {
+			same++
+		}
+		// The loser's next `same` starts lose in the same way, so skipping them keeps this linear.
+		if same == len(words) || ring[start+same] < ring[rival+same] {
+			rival += same + 1
+		} else {
+			start = max(start+same+1, rival)
+			rival = start + 1
 		}
 	}
-	return slices.Concat(street[start:], street[:start])
-}
-
-func isFlatNumber(word string) bool {
-	return utf8.RuneCountInString(word) == 1 || strings.ContainsFunc(word, unicode.IsDigit)
+	return ring[start : start+len(words)]
 }
