@@ -126,6 +126,11 @@ test "a mark is part of its word, and other punctuation parts words" {
   expect key_of("14-A (Rear) O'Neil’s\u{a0}Yard, Oak") == "14 a rear oneils yard, oak"
 }
 
+test "a name in capitals is the same name" {
+  (name, capitals) = each(("Βόλος", "ΒΌΛΟΣ"), ("Kadıköy", "KADIKÖY"), ("Gießen", "GIESSEN"))
+  expect is_same_home("1 {name}, {name}", "1 {capitals}, {capitals}")
+}
+
 test "a search's area is spelled as a home's is" {
   expect Addresses.area("SAINT  Albans") == Addresses.home("1 Flat Road, St. Albans").area
 }
