@@ -1,3 +1,5 @@
+import unicode
+
 test "spellings of one address name the same home" {
   spelling = each(
     "FLAT 2 14 ST MARYS RD, ST ALBANS",
@@ -129,6 +131,23 @@ test "a mark is part of its word, and other punctuation parts words" {
 test "a name in capitals is the same name" {
   (name, capitals) = each(("Βόλος", "ΒΌΛΟΣ"), ("Kadıköy", "KADIKÖY"), ("Gießen", "GIESSEN"))
   expect is_same_home("1 {name}, {name}", "1 {capitals}, {capitals}")
+}
+
+// Go's tables may be older than Stet's, and then a new letter isn't a letter to it.
+fn is_known_letter(letter: Char) -> Bool {
+  _ = Addresses.area("{letter}") catch glue.LibraryError(_) { return false }
+  true
+}
+
+test "every letter is the same as its capital and its small form" {
+  for code in 0..0x20000 {
+    letter = Char.of(u32(code)) else continue
+    for other in [unicode.upper_char(letter), unicode.lower_char(letter)] {
+      if other != letter and is_known_letter(letter) and is_known_letter(other) {
+        expect Addresses.area("{letter}") == Addresses.area("{other}")
+      }
+    }
+  }
 }
 
 test "a search's area is spelled as a home's is" {
