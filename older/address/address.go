@@ -56,10 +56,13 @@ func Area(name string) (string, error) {
 	return strings.Join(parts, " "), nil
 }
 
-var apostrophes = strings.NewReplacer("'", "", "’", "")
+// Apostrophes are dropped, and ß is SS in capitals.
+var respellings = strings.NewReplacer("'", "", "’", "", "ß", "ss")
 
 func words(text string) []string {
-	parts := strings.FieldsFunc(apostrophes.Replace(strings.ToLower(text)), isSeparator)
+	// Two small letters can share a capital, as σ and ς do.
+	lower := strings.ToLower(strings.ToUpper(text))
+	parts := strings.FieldsFunc(respellings.Replace(lower), isSeparator)
 	for i, word := range parts {
 		if short, ok := shortForms[word]; ok {
 			parts[i] = short
