@@ -19,3 +19,11 @@ awk 'BEGIN {
 timeout 40 "$PROGRAM" notices narrow > out
 test "$(wc -l < out)" -eq 200000
 test "$(tail -n 1 out)" = 'line 400000: p199999, new home at 199999'
+
+# The same for searches with no top price, which are all above the homes.
+awk 'BEGIN {
+  for (i = 0; i < 200000; i++) print "save s" i, "p" i, 900000 + i "-", "Oakfield"
+  for (i = 0; i < 200000; i++) print "list L" i, 500000 + i, i, "Elm Street, Oakfield"
+}' > open
+timeout 40 "$PROGRAM" notices open > out
+test ! -s out
