@@ -20,10 +20,20 @@ timeout 40 "$PROGRAM" notices narrow > out
 test "$(wc -l < out)" -eq 200000
 test "$(tail -n 1 out)" = 'line 400000: p199999, new home at 199999'
 
-# The same for searches with no top price, which are all above the homes.
+# The same for ranges of every shape that miss the homes, which cost from 500,000 to 599,999. Each
+# shape alone would take 10 billion tests. Only the last search fits a home.
 awk 'BEGIN {
-  for (i = 0; i < 200000; i++) print "save s" i, "p" i, 900000 + i "-", "Oakfield"
-  for (i = 0; i < 200000; i++) print "list L" i, 500000 + i, i, "Elm Street, Oakfield"
-}' > open
-timeout 40 "$PROGRAM" notices open > out
-test ! -s out
+  for (i = 0; i < 100000; i++) {
+    print "save no-top" i, "p" i, 600000 + i "-", "Oakfield"
+    print "save no-bottom" i, "p" i, "-" 499999 - i, "Oakfield"
+    print "save above" i, "p" i, 600000 + i "-" 900000 + i, "Oakfield"
+    print "save below" i, "p" i, 199999 - i "-" 499999 - i, "Oakfield"
+    print "save elsewhere" i, "p" i, "-", "Millbrook"
+    print "save dropped" i, "p" i, 400000 + i "-" 600000 + i, "Oakfield"
+    print "drop dropped" i
+  }
+  print "save last ann 599999- Oakfield"
+  for (i = 0; i < 100000; i++) print "list L" i, 500000 + i, i, "Elm Street, Oakfield"
+}' > shapes
+timeout 30 "$PROGRAM" notices shapes > out
+test "$(cat out)" = 'line 800001: ann, new home at 599999'
