@@ -1,25 +1,41 @@
 // Finds the saved searches that a home fits, without looking at the rest.
 //
-// Each search is on one shelf. For each power of two, an area's prices are cut into bands of that
-// width, and a search goes in the band where its range starts, at the first width that covers its
-// range. It then can't reach past the next band, so a price needs two shelves for each width.
+// For each power of two, prices are cut into bands of that width. A search is shelved at the first
+// width where it starts in one band and ends in the next. A price then fits just the searches that
+// start in its band and not above it, and those that end in its band and not below it.
 import ./history { Price }
+import ./price_order { PriceOrder }
 import ./timeline { Search }
 
 type Width = Int where it >= 1
-data Shelf { area: Text, width: Width, band: Int }
+type End = bottom | top
 
-pub type Index { shelves: Map<Shelf, Set<Search>> = Map(), widths: Set<Width> = Set() }
-  claim every shelf, searches in @shelves {
-    @widths.has(shelf.width) and every search in searches { shelf_for(search) == shelf }
+// A shelf has its searches in order of this end of their ranges. So each search is on two,
+// except that one for a single price is only on a bottom shelf, of width 1.
+data Shelf { area: Text, width: Width, end: End }
+
+pub type Index { shelves: Map<Shelf, PriceOrder> = Map(), widths: Set<Width> = Set() }
+  claim every shelf: Shelf, price: Price, search: Search {
+    @is_shelved(shelf, price, search)
+      == (@holds(search)
+        and shelf == shelf_for(search, shelf.end)
+        and has_end(search, shelf.end, price))
+  }
+
+  claim every search: Search {
+    if @holds(search) { @widths.has(width_for(search)) }
   }
 
 pub spec fn fits(search: Search, area: Str, price: Price) -> Bool {
   search.area == area and search.low <= price <= search.high
 }
 
+spec fn Index.is_shelved(self, shelf: Shelf, price: Price, search: Search) -> Bool {
+  @shelves.get(shelf) is some(searches) and searches.holds(price, search)
+}
+
 pub spec fn Index.holds(self, search: Search) -> Bool {
-  @shelves.get(shelf_for(search)) is some(searches) and searches.has(search)
+  @is_shelved(shelf_for(search, :bottom), search.low, search)
 }
 
 pub fn Index.new() -> Index {
@@ -33,9 +49,11 @@ pub fn Index.add(edit self, search: Search) {
     @holds(other) == (other == search or (old self).holds(other))
   }
 
-  shelf = shelf_for(search)
-  @widths.add(shelf.width)
-  @shelves.get_or_insert(shelf, Set()).add(search)
+  @widths.add(width_for(search))
+  @shelves.get_or_insert(shelf_for(search, :bottom), PriceOrder.new()).add(search.low, search)
+  if search.low < search.high {
+    @shelves.get_or_insert(shelf_for(search, :top), PriceOrder.new()).add(search.high, search)
+  }
 }
 
 pub fn Index.remove(edit self, search: Search) {
@@ -43,7 +61,11 @@ pub fn Index.remove(edit self, search: Search) {
     @holds(other) == (other != search and (old self).holds(other))
   }
 
-  if edit @shelves.get(shelf_for(search)) is some(searches) { searches.swap_remove(search) }
+  if edit @shelves.get(shelf_for(search, :bottom)) is some(shelf) {
+    shelf.remove(search.low, search)
+  }
+
+  if edit @shelves.get(shelf_for(search, :top)) is some(shelf) { shelf.remove(search.high, search) }
 }
 
 // True if the home fits one of this person's searches.
@@ -65,49 +87,53 @@ pub fn Index.hunters(self, area: Str, price: Price) -> List<Text> {
   for width in @widths {
     invariant every person in people { @wants(person, area, price) }
     invariant every search: Search {
-      if @holds(search) and fits(search, area, price) and not _rest.has(shelf_for(search).width) {
+      if @holds(search) and fits(search, area, price) and not _rest.has(width_for(search)) {
         people.has(search.person)
       }
     }
 
-    band = price / width
-    people.append(@hunters_on(Shelf { area, width, band: band - 1 }, price))
-    people.append(@hunters_on(Shelf { area, width, band }, price))
+    people.append(@hunters_at(width, area, price))
   }
 
   people
 }
 
-fn Index.hunters_on(self, shelf: Shelf, price: Price) -> List<Text> {
+fn Index.hunters_at(self, width: Width, area: Str, price: Price) -> List<Text> {
   claim every search: Search {
-    if @holds(search) and shelf_for(search) == shelf and fits(search, shelf.area, price) {
+    if @holds(search) and width_for(search) == width and fits(search, area, price) {
       result.has(search.person)
     }
   }
 
-  claim every person in result { @wants(person, shelf.area, price) }
+  claim every person in result { @wants(person, area, price) }
 
+  band_start = price / width * width
+  band_end = band_start + (width - 1)
+  @owners(Shelf { area, width, end: :bottom }, band_start, price)
+    + @owners(Shelf { area, width, end: :top }, price, band_end)
+}
+
+fn Index.owners(self, shelf: Shelf, from: Price, to: Price) -> List<Text> {
   searches = @shelves.get(shelf) else return []
-  var people = List<Text>()
-  for search in searches {
-    invariant every done in searches {
-      if not _rest.has(done) and fits(done, shelf.area, price) { people.has(done.person) }
-    }
+  searches.owners(from, to)
+}
 
-    if search.low <= price <= search.high { people.push(search.person) }
+spec fn has_end(search: Search, end: End, price: Price) -> Bool {
+  match end {
+    :bottom => price == search.low
+    :top => price == search.high and search.low < search.high
   }
-
-  people
 }
 
-fn shelf_for(search: Search) -> Shelf {
-  width = width_for(search.high - search.low)
-  Shelf { area: search.area, width, band: search.low / width }
+fn shelf_for(search: Search, end: End) -> Shelf {
+  Shelf { area: search.area, width: width_for(search), end }
 }
 
-fn width_for(span: Price) -> Width {
-  claim result >= span
+fn width_for(search: Search) -> Width {
+  claim search.high / result == search.low / result + 1
+    or (result == 1 and search.low == search.high)
 
-  bits = span.bit_width()
-  if bits < 63 { 1 << bits } else { Int.max_value() }
+  var width: Width = 1
+  while search.high / width - search.low / width > 1 { width *= 2 }
+  width
 }

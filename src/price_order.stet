@@ -1,0 +1,73 @@
+// Keeps searches in order of a price, so that those within a range of prices can be read alone.
+import sorted { SortedMap }
+import ./history { Price }
+import ./timeline { Search }
+
+pub type PriceOrder { by_price: SortedMap<Int, Set<Search>> }
+  claim @by_price.is_valid()
+
+pub spec fn PriceOrder.holds(self, price: Price, search: Search) -> Bool {
+  @by_price.get(price) is some(searches) and searches.has(search)
+}
+
+pub fn PriceOrder.new() -> PriceOrder {
+  claim every price: Price, search: Search { not result.holds(price, search) }
+
+  PriceOrder { by_price: SortedMap.new() }
+}
+
+pub fn PriceOrder.add(edit self, price: Price, search: Search) {
+  claim every at: Price, other: Search {
+    @holds(at, other) == ((at == price and other == search) or (old self).holds(at, other))
+  }
+
+  @by_price.get_or_insert(price, Set()).add(search)
+}
+
+pub fn PriceOrder.remove(edit self, price: Price, search: Search) {
+  claim every at: Price, other: Search {
+    @holds(at, other) == ((at != price or other != search) and (old self).holds(at, other))
+  }
+
+  edit searches = @by_price.get(price) else return
+  searches.swap_remove(search)
+
+  // An empty set would still be visited.
+  if searches.is_empty() { _ = @by_price.remove(price) }
+}
+
+// Returns the owner of each search whose price is in the range, with both ends included.
+pub fn PriceOrder.owners(self, from: Price, to: Price) -> List<Text> {
+  claim every price: Price, search: Search {
+    if from <= price <= to and @holds(price, search) { result.has(search.person) }
+  }
+
+  claim every person in result {
+    any price: Price, search: Search {
+      from <= price <= to and @holds(price, search) and search.person == person
+    }
+  }
+
+  var people = List<Text>()
+  for entry in @by_price.iter().at_least(from).at_most(to) {
+    invariant every rest in _rest.entries() {
+      from <= rest.key <= to and identical(@by_price.value_of(rest.key), some(rest.value))
+    }
+
+    invariant every price: Price, search: Search {
+      if from <= price <= to and @holds(price, search) {
+        people.has(search.person) or any rest in _rest.entries() { rest.key == price }
+      }
+    }
+
+    invariant every person in people {
+      any price: Price, search: Search {
+        from <= price <= to and @holds(price, search) and search.person == person
+      }
+    }
+
+    people.append(entry.value.map(search => copy search.person))
+  }
+
+  people
+}
