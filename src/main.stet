@@ -148,7 +148,12 @@ fn conclude(tally: Tally, shown: Size) -> u8 {
 
   print_lines(tally.summary())
   if shown < tally.differences() { print("Explained {shown} of them. For more, raise --show.") }
-  if tally.differences() == 0 { 0 } else { exit_different }
+  if tally.differences() == 0 { return 0 }
+
+  // The runtime only reports lost output if the exit code is 0.
+  if Stdout.flush() is :failed(_) { Log.line("homes: couldn't write the whole report") }
+
+  exit_different
 }
 
 fn run(command: Command) -> u8 {
