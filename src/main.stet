@@ -107,6 +107,8 @@ spec fn all_agree() -> Bool {
 fn compare(take steps: List<Step>, options: CompareOptions) -> u8 {
   claim comparison.run.calls.size == 1
   claim before comparison.run(given, fault) { given == old steps and fault == options.fault }
+  claim Tally.add.calls.size == 1
+  claim before Tally.add(_, counted) { last comparison.run returned counted }
   claim result == if all_agree() { 0 } else { 1 }
 
   outcomes = comparison.run(steps, options.fault)
@@ -120,6 +122,9 @@ fn compare(take steps: List<Step>, options: CompareOptions) -> u8 {
 
 fn trial(histories: Count, first: Invention, options: CompareOptions) -> u8 {
   claim comparison.run.calls.size == histories
+  claim before comparison.run(_, fault) { fault == options.fault }
+  claim Tally.add.calls.size == histories
+  claim before Tally.add(_, counted) { last comparison.run returned counted }
   claim result == if all_agree() { 0 } else { 1 }
 
   var tally = Tally.new(), shown: Size = 0
@@ -158,6 +163,8 @@ fn conclude(tally: Tally, shown: Size) -> u8 {
 
 fn run(command: Command) -> u8 {
   claim if fails { comparison.run never called }
+  claim if succeeds and command is :notices(_, _) { list_notices called }
+  claim before list_notices(_, given) { command is :notices(_, options) and given == options }
   claim if succeeds and command is :trial(_, _, _) | :compare(_, _) { comparison.run called }
   claim if succeeds and comparison.run called {
     result == if all_agree() { 0 } else { 1 }
