@@ -78,6 +78,17 @@ test "a withdrawn listing's price is news again once the home has had a new one"
   ]) == ["6: ann, relisting at 7"]
 }
 
+test "repeating a listing's price doesn't give the home a new one" {
+  expect heard([
+    "list A 7 1 Elm, Oak",
+    "list B 8 1 Elm, Oak",
+    "withdraw A",
+    "reprice B 8",
+    "save a ann - Oak",
+    "list A 7 1 Elm, Oak",
+  ]) == []
+}
+
 test "a cut has to beat the lowest price that each person was told" {
   expect heard([
     "save a ann - Oak",
