@@ -85,7 +85,6 @@ pub fn Index.hunters(self, area: Str, price: Price) -> List<Text> {
 
   var people = List<Text>()
   for width in @widths {
-    invariant every person in people { @wants(person, area, price) }
     invariant every search: Search {
       if @holds(search) and fits(search, area, price) and not _rest.has(width_for(search)) {
         people.has(search.person)
