@@ -9,8 +9,20 @@
 3. **Should the older module have bugs?** SPEC.md gives it none, so it follows the same rules by
    its own method, and any difference is a real finding. Faults can be switched on in it, to show
    what a report looks like and that the comparison notices them.
-4. **Should the address matching be made cleverer?** SPEC.md keeps it. It ignores punctuation, so
-   "Flat 2/1, 14 Elm St" and "Flat 2, 1-14 Elm St" are one home.
+4. **Should the address matching be made cleverer?** SPEC.md keeps it, and it has two limits.
+   - It ignores punctuation, so "Flat 2/1, 14 Elm St" and "Flat 2, 1-14 Elm St" are one home, and so
+     are "Rear Flat, 2 Elm Ct" and "Flat 2, Elm Ct (Rear)". Someone can then miss the second. Giving
+     punctuation a meaning would part "Unit 2/14 Elm St" from "Unit 2, 14 Elm St".
+   - Characters that only look alike don't match: é as one character or as e and an accent, ﬁ and
+     fi, or ʼ and an apostrophe. Mending the first two needs a Go package that isn't standard.
+5. **For how long is a withdrawn listing's price "the same price"?** Until the home has a new one.
+   So a home that goes from 300,000 to 310,000 and is relisted at 300,000 is news to anyone who
+   wasn't told that price, even if a second agent asked the 310,000. The alternative is for good,
+   which would hide that drop from those who were only told 310,000.
+6. **Should a history be read more strictly?** An area takes the rest of its line, and any name is
+   an area. So a comment after an event, or a stray space as in `100- 200 Oak`, gives an area that
+   nothing else is in. A file whose lines end in a carriage return alone is read as one line. A
+   comparison can then say that the matchers agree. The alternative is to refuse such lines.
 
 ## Rules that must always hold
 1. I get at most one notice per change, however many of my searches match.
@@ -36,4 +48,6 @@
 - If a street has the word Flat, Apt, Apartment or Unit, any words may move from its start to its
   end. Otherwise their order matters.
 - Punctuation other than an apostrophe counts as a space, so 14-A is 14 A and not 14A.
+- If output can't be written, the command says so. Its exit code is still 1 if the matchers differ,
+  and is otherwise 101. A closed pipe ends it quietly with 141.
 - A notice whose kind or price differs between the matchers is both missing and extra.

@@ -98,7 +98,9 @@ Of a comparison:
 ## What's only tested
 - All the Go code: the older matcher, and the address matching. Both matchers share the address
   matching, so a comparison can't show a mistake in it. Its own tests set every short form against
-  every other, and try flats first and last. NOTES.md has its known limits.
+  every other, and try flats first and last, and every letter against its capital. NOTES.md has its
+  known limits.
+- The index's speed.
 - Reading the command line and a history's text, and that nothing is printed before a refusal.
 - Everything that's printed: the lines of `notices`, a report's words, its older and indexed
   columns, and the table of totals.
@@ -109,9 +111,9 @@ Both matchers are tested against a separate, slow model of the rules, and the re
 another. The events in a report are tested to bring about the same difference on their own.
 
 ## Size
-On 200,000 invented events with 20,000 people in 500 areas, `notices` took 0.7 s and 110 MB, and
-16 s with `--older`. On ten times as many of each, the indexed matcher took 10 s and 1 GB. A history
-is held in memory, and a comparison takes about as long as the older matcher does.
+On 200,000 invented events with 20,000 people in 500 areas, `notices` took 2 s and 130 MB, and
+25 s with `--older`. On ten times as many of each, the indexed matcher took 22 s and 1.2 GB. A
+history is held in memory, and a comparison takes about as long as the older matcher does.
 
 ## The code
 older/ is the Go module, which src/older.go and src/addresses.go connect to the command. For the
