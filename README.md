@@ -58,9 +58,26 @@ skipped.
     withdraw LISTING
 
 Ids and people are one word each, and prices are whole numbers. A range includes both ends, and
-either may be left out. An address has its area after its last comma. Address matching ignores case,
-punctuation, common short forms such as Rd and Apt, and whether a flat comes first or last.
-NOTES.md has the finer points of that, and of what counts as news.
+either may be left out. An address has its area after its last comma. NOTES.md has the finer points
+of what counts as news.
+
+## Address matching
+Two addresses are one home, and two names are one area, if they differ only in:
+- Case, in any alphabet. ß matches ss.
+- Punctuation. The apostrophes ' and ’ are dropped, and any other counts as a space, apart from the
+  comma before the area. So 14-A is 14 A, and not 14A.
+- These short forms: St for Street or Saint, Rd, Ave, Ln, Dr, Cl, Ct, Cres, Gdns, Pl, Sq and Ter.
+  Flat, Apartment, Apt and Unit are all one word.
+- Whether a flat comes first or last. If the part before the area has one of those four words, any
+  words may move from its start to its end. Otherwise their order matters.
+
+That has limits both ways:
+- **Two homes can be taken for one,** and then someone can miss the second. "Flat 2/1, 14 Elm St"
+  matches "Flat 2, 1-14 Elm St", and "Rear Flat, 2 Elm Ct" matches "Flat 2, Elm Ct (Rear)".
+- **One home can be taken for two,** and then a relisting is sent as a new home, even at the same
+  price. "14 Elm St #12" doesn't match "Flat 12, 14 Elm St", and "1 Café Row" doesn't match
+  "1 Cafe Row". Typos aren't forgiven either, nor are characters that only look alike, such as é as
+  one character and as e with an accent.
 
 ## What's proved
 The proofs start from a history's parsed lines, and end at values that are ready to print. They take
@@ -98,8 +115,7 @@ Of a comparison:
 ## What's only tested
 - All the Go code: the older matcher, and the address matching. Both matchers share the address
   matching, so a comparison can't show a mistake in it. Its own tests set every short form against
-  every other, and try flats first and last, and every letter against its capital. NOTES.md has its
-  known limits.
+  every other, and try flats first and last, and every letter against its capital.
 - The index's speed.
 - Reading the command line and a history's text, and that nothing is printed before a refusal.
 - Everything that's printed: the lines of `notices`, a report's words, its older and indexed

@@ -54,6 +54,13 @@ const synonyms: List<List<Text>> = [
 
 fn is_same_home(one: Str, other: Str) -> Bool { Addresses.home(one) == Addresses.home(other) }
 
+test "the limits that README.md gives, both ways" {
+  expect is_same_home("Flat 2/1, 14 Elm St, Oak", "Flat 2, 1-14 Elm St, Oak")
+  expect is_same_home("Rear Flat, 2 Elm Ct, Oak", "Flat 2, Elm Ct (Rear), Oak")
+  expect not is_same_home("14 Elm St #12, Oak", "Flat 12, 14 Elm St, Oak")
+  expect not is_same_home("1 Café Row, Oak", each("1 Cafe Row, Oak", "1 Cafe\u{301} Row, Oak"))
+}
+
 test "a word is taken for its own short form, and for no other word" {
   ones = each(synonyms)
   for others in synonyms {

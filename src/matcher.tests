@@ -78,6 +78,18 @@ test "a withdrawn listing's price is news again once the home has had a new one"
   ]) == ["6: ann, relisting at 7"]
 }
 
+test "a price that nobody heard as a relisting can be news after a dearer one" {
+  expect heard([
+    "list A 300000 14 Elm Street, Oakfield",
+    "withdraw A",
+    "save s1 ann -320000 Oakfield",
+    "list B 300000 14 Elm St, Oakfield",
+    "withdraw B",
+    "list C 310000 14 Elm St, Oakfield",
+    "list D 300000 14 Elm Street, Oakfield",
+  ]) == ["6: ann, relisting at 310000", "7: ann, relisting at 300000"]
+}
+
 test "repeating a listing's price doesn't give the home a new one" {
   expect heard([
     "list A 7 1 Elm, Oak",
