@@ -180,3 +180,20 @@ test "a comparison of a bad history prints nothing but the line" with scenarios 
       == refusal("line 18: an address ends with a comma and its area")
   })
 }
+
+// Runs any one of the commands that read a history.
+fn run_on(text: Str) -> CommandResult {
+  run_command(each("notices -", "notices - --older", "compare -"), input: text)
+}
+
+test "a comment after an event is refused" with scenarios {
+  (search, listing) =
+    ("save s1 ann 200000-320000 Oakfield", "list L1 300000 14 Elm Street, Oakfield")
+  problem = "an area can't have a #: put a comment on a line of its own"
+  with_tool(() => {
+    expect run_on("# Ann's searches\n{search} # near the school\n{listing}\n")
+      == refusal("line 2: {problem}")
+    expect run_on("{search}\n{listing}\nlist L2 250000 9 Mill Lane, Oakfield#cheap\n")
+      == refusal("line 3: {problem}")
+  })
+}
