@@ -1,4 +1,5 @@
 import ./history
+import ./invent { World }
 
 fn actions(text: Str) -> List<Action> { resolve(history.parse(text)).map(step => step.action) }
 
@@ -31,4 +32,21 @@ test "an event that couldn't have happened is refused" {
   expect problem_in("list L 1 1 A, B\nwithdraw L\nreprice L 2") == "3: L isn't listed"
   expect problem_in("list L 1 nowhere") == "1: an address ends with a comma and its area"
   expect problem_in("save s a - ?") == "1: the area has no name"
+}
+
+test "a comment after any event is refused at its line" (seed: Int, remark: Text) {
+  lines = invent.history(seed, World { events: 30, people: 3, areas: 2 })
+  comment = each("#", " # ", "\t#") + remark.replace("\n", " ")
+  for line in lines {
+    // A comment that has a comma can't be told from the end of an address.
+    if line.event is :list(_) and comment.has(',') { continue }
+
+    written = lines.map(other => other.event.line() + if other == line { comment } else { "" })
+    expect problem_in(written.join("\n")).starts_with("{line.number}: ")
+  }
+}
+
+test "a # may be in an id, a person's name or a street" {
+  expect problem_in("save #1 #ann - Oak\ndrop #1") == "none"
+  expect problem_in("list #1 9 #2, 1 Elm # St #, Oak\nreprice #1 8\nwithdraw #1") == "none"
 }
