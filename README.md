@@ -61,6 +61,11 @@ Ids and people are one word each, and prices are whole numbers. A range includes
 either may be left out. An address has its area after its last comma. NOTES.md has the finer points
 of what counts as news.
 
+A history with a bad line is refused, with that line's number. That includes these slips:
+- **A comment after an event.** An area can't have a #, in a search or in an address. The rest of an
+  address can, as in `14 Elm St #12, Oakfield`. So after a listing, a comment that has a comma in it
+  can't be told from the end of the address, and is read as that.
+
 ## Address matching
 Two addresses are one home, and two names are one area, if they differ only in:
 - Case, in any alphabet. ß matches ss.

@@ -52,11 +52,16 @@ fn parse_event(line: Str) -> Event {
   match words {
     ["save", id, person, range, _, ..] => {
       (low, high) = parse_range(range)
-      :save(SavedSearch { id, person, area: words[4..].join(" "), low, high })
+      area = words[4..].join(" ")
+      refuse_comment(area)
+      :save(SavedSearch { id, person, area, low, high })
     }
     ["drop", id] => :drop(id)
-    ["list", id, price, _, ..] =>
-      :list(NewListing { id, price: parse_price(price), address: words[3..].join(" ") })
+    ["list", id, price, _, ..] => {
+      listing = NewListing { id, price: parse_price(price), address: words[3..].join(" ") }
+      if listing.address.cut_last(',') is (_, some(area)) { refuse_comment(area) }
+      :list(listing)
+    }
     ["reprice", id, price] => :reprice(id, parse_price(price))
     ["withdraw", id] => :withdraw(id)
     else => fail Malformed { problem: "expected {expected_form(words[0])}" }
@@ -90,4 +95,11 @@ fn parse_range(word: Str) -> (Price, Price?) {
   }
 
   (low, high)
+}
+
+// An area takes the rest of its line, so a comment there would become part of its name.
+fn refuse_comment(area: Str) {
+  if area.has('#') {
+    fail Malformed { problem: "an area can't have a #: put a comment on a line of its own" }
+  }
 }
