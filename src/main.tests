@@ -197,3 +197,39 @@ test "a comment after an event is refused" with scenarios {
       == refusal("line 3: {problem}")
   })
 }
+
+test "a space after a range's hyphen is refused" with scenarios {
+  text = """
+    save s1 bo -320000 Oakfield
+    save s2 ann 200000- 320000 Oakfield
+    list L1 300000 14 Elm Street, Oakfield
+
+    """
+  advice = "write 200000-320000, or 320000-Oakfield if that's the area"
+  with_tool(() => {
+    expect run_on(text) == refusal("line 2: the range 200000- 320000 has a space in it: {advice}")
+  })
+}
+
+test "an area may still begin with a number" with scenarios {
+  text = """
+    save s1 ann 200000- 75015
+    save s2 bo 200000-400000 29 Palms
+    save s3 cy 200000- 29-Palms
+    save s4 dee - 7th Ward
+    list L1 300000 3 Rue Blomet, 75015
+    list L2 350000 8 Mesa Dr, 29 Palms
+    list L3 150000 2 Oak St, 7th Ward
+
+    """
+  expected = """
+    line 5: ann, new home at 300000
+    line 6: bo, new home at 350000
+    line 6: cy, new home at 350000
+    line 7: dee, new home at 150000
+
+    """
+  with_tool(() => {
+    expect run_command("notices -", input: text) == CommandResult { stdout: expected }
+  })
+}
