@@ -42,3 +42,31 @@ test "a bad line is refused with its number and what to write" {
 test "any text is read or refused, without a panic" (verb: u8, rest: Text) {
   _ = problem_in(["", "save ", "list ", "reprice "][verb % 4] + rest)
 }
+
+test "a search with a gap in its range is refused" (low: Price?, top: Price, extra_digits: [u8]) {
+  from = if low is some(price) { "{price}" } else { "" }
+  to = "{top}" + extra_digits.map(digit => "{digit % 10}").join("")  // It may not fit in an Int.
+  (before, after) = (each("", " "), each(" ", "\t", "  "))
+  area = each(" Oak", " St Albans", " 75015", " 29 Palms", "\u{a0}Oak")
+  expect parse("\nsave s ann {from}{before}-{after}{to}{area}") fails BadLine { number: 2, .. }
+}
+
+test "an area is read whole if it can't be a top price and another area" {
+  (range, area) = each(
+    ("5-9", "29 Palms"),
+    ("0-9", "7 8"),
+    ("5-", "75015"),
+    ("5-", "75015 \u{a0}"),
+    ("5-", "29-Palms North"),
+    ("0-", "7th Ward"),
+    ("0-", "Ward 7"),
+    ("0-", "+7 Ward"),
+    ("0-", "٧ Ward"),
+  )
+  line = "save s ann {range} {area}"
+  expect parse(line).map(parsed => parsed.event.line()) == [line]
+}
+
+test "a comment after an area that's a number isn't blamed on the range" {
+  expect problem_in("save s ann 5- 75015 # Paris").starts_with("1: an area can't have a #")
+}
