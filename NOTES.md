@@ -29,6 +29,8 @@
 - An id can be used again once its search is dropped or its listing is withdrawn.
 - A history with a bad line, an unreadable address or an impossible event is refused whole, with
   that line's number, before anything else is printed.
+- Any Unicode space parts an area's words, so `200000- 320000 Oakfield` is refused even if it has a
+  no-break space before Oakfield.
 - People's names and ids have to match exactly.
 - The address matching keeps the limits that README.md gives, because the spellings that it joins on
   purpose are far more common than the homes that it confuses.

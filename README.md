@@ -65,6 +65,9 @@ A history with a bad line is refused, with that line's number. That includes the
 - **A comment after an event.** An area can't have a #, in a search or in an address. The rest of an
   address can, as in `14 Elm St #12, Oakfield`. So after a listing, a comment that has a comma in it
   can't be told from the end of the address, and is read as that.
+- **A space after a range's hyphen,** as in `200000- 320000 Oakfield`. If a range has no top and its
+  area has several words, the first can't be of the digits 0 to 9 alone. `200000- 75015` and
+  `200000-400000 29 Palms` are fine. For 29 Palms with no top price, write `200000- 29-Palms`.
 
 ## Address matching
 Two addresses are one home, and two names are one area, if they differ only in:

@@ -1,4 +1,5 @@
 // A listing history as it's written: one event on each line, oldest first.
+import unicode
 
 pub type Price = Int where it >= 0
 
@@ -54,6 +55,7 @@ fn parse_event(line: Str) -> Event {
       (low, high) = parse_range(range)
       area = words[4..].join(" ")
       refuse_comment(area)
+      if high is none { refuse_stray_top(range, area) }
       :save(SavedSearch { id, person, area, low, high })
     }
     ["drop", id] => :drop(id)
@@ -101,5 +103,14 @@ fn parse_range(word: Str) -> (Price, Price?) {
 fn refuse_comment(area: Str) {
   if area.has('#') {
     fail Malformed { problem: "an area can't have a #: put a comment on a line of its own" }
+  }
+}
+
+// A space after a range's hyphen would make its top price the first word of the area.
+fn refuse_stray_top(range: Str, area: Str) {
+  words = unicode.words(area)
+  if words is [top, _, ..] and top.bytes.all(byte => byte.is_digit()) {
+    advice = "write {range}{top}, or {words.join("-")} if that's the area"
+    fail Malformed { problem: "the range {range} {top} has a space in it: {advice}" }
   }
 }
