@@ -233,3 +233,30 @@ test "an area may still begin with a number" with scenarios {
     expect run_command("notices -", input: text) == CommandResult { stdout: expected }
   })
 }
+
+test "lines that end in a carriage return alone are refused" with scenarios {
+  search = "save s1 ann 200000-320000 Oakfield"
+  listing = "list L1 300000 14 Elm Street, Oakfield"
+  problem = "text follows a carriage return: end each line with a line feed"
+  with_tool(() => {
+    expect run_on("# May\r{search}\r{listing}\r") == refusal("line 1: {problem}")
+    expect run_on("{search}\r\n{listing}\rreprice L1 290000\r\n") == refusal("line 2: {problem}")
+  })
+}
+
+test "a carriage return before white space, and a # before the area, are read" with scenarios {
+  text = "save s1 ann 200000-320000 Oakfield\r\n"
+    + "  # two flats, #12 and #13\r\n"
+    + "list L1 300000 14 Elm St #12, Oakfield\r\n"
+    + "list L2 300000 14 Elm St # 13, Oakfield\r \r\n"
+    + "reprice L1 290000\r"
+  expected = """
+    line 3: ann, new home at 300000
+    line 4: ann, new home at 300000
+    line 5: ann, price cut at 290000
+
+    """
+  with_tool(() => {
+    expect run_command("notices -", input: text) == CommandResult { stdout: expected }
+  })
+}
