@@ -70,3 +70,37 @@ test "an area is read whole if it can't be a top price and another area" {
 test "a comment after an area that's a number isn't blamed on the range" {
   expect problem_in("save s ann 5- 75015 # Paris").starts_with("1: an area can't have a #")
 }
+
+table Content | written: Str {
+  empty       | ""
+  spaces      | " \t\u{a0}"
+  comment     | "# May"
+  search      | "save s ann 0- Oak"
+  listing     | "list L 5 1 Elm St, Oak"
+}
+
+table Ending | written: Str {
+  lf         | "\n"
+  cr_lf      | "\r\n"
+  cr         | "\r"
+}
+
+data Row { is_indented: Bool, content: Content, ending: Ending }
+
+test "whatever ends its lines, a history is read whole or refused" (rows: [Row]) {
+  var text = "", events = List<(Int, Text)>()
+  var number = 1, is_after_return = false, first_bad: Int? = none
+  for row in rows {
+    text.add("{if row.is_indented { " " } else { "" }}{row.content.written}{row.ending.written}")
+    if row.content is :search | :listing { events.push((number, row.content.written)) }
+    if is_after_return and row.content is not :empty | :spaces { first_bad = first_bad else number }
+    is_after_return = row.ending == :cr
+    if row.ending != :cr { number += 1 }
+  }
+
+  if first_bad is some(bad) {
+    expect problem_in(text).starts_with("{bad}: text follows a carriage return")
+  } else {
+    expect parse(text).map(line => (line.number, line.event.line())) == events
+  }
+}
