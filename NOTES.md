@@ -1,11 +1,5 @@
 # Notes
 
-## Open questions
-1. **Should a history be read more strictly?** An area takes the rest of its line, and any name is
-   an area. So a comment after an event, or a stray space as in `100- 200 Oak`, gives an area that
-   nothing else is in. A file whose lines end in a carriage return alone is read as one line. A
-   comparison can then say that the matchers agree. The alternative is to refuse such lines.
-
 ## Rules that must always hold
 1. I get at most one notice per change, however many of my searches match.
 2. I don't hear about a home that's relisted at the same price, if its addresses differ only in the
@@ -14,6 +8,9 @@
 4. I never miss news about a home that fits one of my saved searches.
 5. I never hear about a home that fits none of my saved searches.
 6. The comparison never hides a missing or extra notice, and never makes one up.
+7. A history with one of the three slips in README.md is refused with a line's number, and never
+   ends in "The matchers agree".
+8. Whatever `invent` prints is accepted as a history.
 
 ## Other rules
 - A relisting at the same price is news to nobody, even to someone who never heard of the home.
@@ -31,6 +28,7 @@
   that line's number, before anything else is printed.
 - Any Unicode space parts an area's words, so `200000- 320000 Oakfield` is refused even if it has a
   no-break space before Oakfield.
+- White space after a carriage return is whatever a blank line may hold, such as a no-break space.
 - People's names and ids have to match exactly.
 - The address matching keeps the limits that README.md gives, because the spellings that it joins on
   purpose are far more common than the homes that it confuses.

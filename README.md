@@ -68,6 +68,9 @@ A history with a bad line is refused, with that line's number. That includes the
 - **A space after a range's hyphen,** as in `200000- 320000 Oakfield`. If a range has no top and its
   area has several words, the first can't be of the digits 0 to 9 alone. `200000- 75015` and
   `200000-400000 29 Palms` are fine. For 29 Palms with no top price, write `200000- 29-Palms`.
+- **Lines that end in a carriage return alone.** Only white space may follow a carriage return in a
+  line, even in a comment. A line ends in a line feed, with or without a carriage return before it,
+  and only line feeds count in line numbers.
 
 ## Address matching
 Two addresses are one home, and two names are one area, if they differ only in:
@@ -125,7 +128,8 @@ Of a comparison:
   matching, so a comparison can't show a mistake in it. Its own tests set every short form against
   every other, and try flats first and last, and every letter against its capital.
 - The index's speed.
-- Reading the command line and a history's text, and that nothing is printed before a refusal.
+- Reading the command line and a history's text, which includes refusing the three slips, and that
+  nothing is printed before a refusal.
 - Everything that's printed: the lines of `notices`, a report's words, its older and indexed
   columns, and the table of totals.
 - That a report explains the earliest differences, and each of them once.

@@ -37,8 +37,15 @@ pub fn Event.line(self) -> Text {
 pub fn parse(text: Str) -> List<Line> {
   var lines = List<Line>()
   for index, line in text.lines() {
-    if line.is_blank() or line.trim_start().starts_with("#") { continue }
     number = index + 1
+
+    // This comes before comments are skipped, since one could hide the rest of the file.
+    if line.cut('\r') is (_, some(rest)) and not rest.is_blank() {
+      problem = "text follows a carriage return: end each line with a line feed"
+      fail BadLine { number, problem }
+    }
+
+    if line.is_blank() or line.trim_start().starts_with("#") { continue }
     event = parse_event(line) catch e { fail BadLine { number, problem: e.problem } }
     lines.push(Line { number, event })
   }

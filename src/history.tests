@@ -101,6 +101,8 @@ test "whatever ends its lines, a history is read whole or refused" (rows: [Row])
   if first_bad is some(bad) {
     expect problem_in(text).starts_with("{bad}: text follows a carriage return")
   } else {
-    expect parse(text).map(line => (line.number, line.event.line())) == events
+    // A no-break space at the end of a line stays in its area, where the matching ignores it.
+    expect parse(text).map(line => (line.number, line.event.line().replace(" \u{a0}", "")))
+      == events
   }
 }
