@@ -33,27 +33,32 @@ pub fn Event.line(self) -> Text {
   }
 }
 
-// Blank lines and lines that begin with # are skipped, but they count in the line numbers.
+// Blank lines and comments are skipped, but they count in the line numbers.
 pub fn parse(text: Str) -> List<Line> {
   var lines = List<Line>()
   for index, line in text.lines() {
     number = index + 1
-
-    // This comes before comments are skipped, since one could hide the rest of the file.
-    if line.cut('\r') is (_, some(rest)) and not rest.is_blank() {
-      problem = "text follows a carriage return: end each line with a line feed"
-      fail BadLine { number, problem }
+    {
+      if not is_skipped(line) { lines.push(Line { number, event: parse_event(line) }) }
+    } catch e {
+      fail BadLine { number, problem: e.problem }
     }
-
-    if line.is_blank() or line.trim_start().starts_with("#") { continue }
-    event = parse_event(line) catch e { fail BadLine { number, problem: e.problem } }
-    lines.push(Line { number, event })
   }
 
   lines
 }
 
-type Malformed { problem: Text }
+pub data Malformed { problem: Text }
+
+// True of a blank line, and of one that begins with #.
+pub fn is_skipped(line: Str) -> Bool {
+  // This comes before comments are skipped, since one could hide the rest of the file.
+  if line.cut('\r') is (_, some(rest)) and not rest.is_blank() {
+    fail Malformed { problem: "text follows a carriage return: end each line with a line feed" }
+  }
+
+  line.is_blank() or line.trim_start().starts_with("#")
+}
 
 fn parse_event(line: Str) -> Event {
   words = line.words().list()
@@ -86,7 +91,7 @@ table expected_form(verb: Str) -> Str {
   else       => "save, drop, list, reprice or withdraw"
 }
 
-fn parse_price(word: Str) -> Price {
+pub fn parse_price(word: Str) -> Price {
   word.parse_digits(10)
     else fail Malformed { problem: "{word} isn't a price: write digits alone, as in 250000" }
 }

@@ -1,0 +1,49 @@
+// A log of what the site really sent: a notice on each line, as `notices` prints them.
+import ./history { Malformed }
+import ./notices { Kind, Notice }
+import ./timeline { Step }
+
+// `number` is the line's number in the log.
+pub data BadLine { number: Int, problem: Text }
+
+// Returns the notices that were logged at each of the steps.
+pub fn parse(log: [u8], steps: [Step]) -> List<List<Notice>> {
+  claim if succeeds { result.size == steps.size }
+
+  var positions = Map<Int, Size>()
+  for at, step in steps { positions[step.line.number] = at }
+
+  var logged = List.filled(steps.size, List<Notice>()), number = 0
+  for line in (log.strip_prefix("\u{feff}") else log).split('\n') {
+    number += 1
+    entry = parse_line(line) catch e { fail BadLine { number, problem: e.problem } }
+    some((event, notice)) = entry else continue
+    at = positions.get(event)
+      else fail BadLine { number, problem: "the history has no event on line {event}" }
+    logged[at].push(notice)
+  }
+
+  logged
+}
+
+// Returns the number of the history's line and the notice, or none for a line that's skipped.
+fn parse_line(line: [u8]) -> (Int, Notice)? {
+  text = line.utf8() else fail Malformed { problem: "this isn't UTF-8 text" }
+  if history.is_skipped(text) { return none }
+
+  words = text.cut('\r').0.words().list()
+  if words is ["line", event, name, _, .., "at", price]
+      and event.strip_suffix(":")?.parse_digits(10) is some(number)
+      and name.strip_suffix(",") is some(person)
+      and not person.is_empty() {
+    kind = parse_kind(words[3..words.size - 2].join(" "))
+    return (number, Notice { person, kind, price: history.parse_price(price) })
+  }
+
+  fail Malformed { problem: "expected line NUMBER: PERSON, KIND at PRICE" }
+}
+
+fn parse_kind(label: Str) -> Kind {
+  Kind.all.first_where(kind => kind.label == label)
+    else fail Malformed { problem: "{label} isn't new home, price cut or relisting" }
+}
