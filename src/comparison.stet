@@ -7,7 +7,7 @@ import ./rules
 import ./timeline { Action, Step }
 
 // The notices for one event. Only the older matcher sent the missing ones, and only the indexed
-// one sent the extra ones.
+// one sent the extra ones. In an audit, the log takes the older matcher's place.
 pub data Split { agreed: List<Notice>, missing: List<Notice>, extra: List<Notice> }
 
 pub fn Split.older_to(self, person: Str) -> List<Notice> {
@@ -103,7 +103,7 @@ pub fn run(take steps: List<Step>, fault: Fault?) -> List<Outcome> {
 }
 
 // Order doesn't matter, but repeats do: a notice that's sent twice needs two partners.
-fn split(older: [Notice], indexed: [Notice]) -> Split {
+pub fn split(older: [Notice], indexed: [Notice]) -> Split {
   claim every notice: Notice {
     result.agreed.count_of(notice) == min(older.count_of(notice), indexed.count_of(notice))
   }

@@ -2,7 +2,7 @@
 import ./addresses { Home }
 import ./asking { Asking }
 import ./history { Price }
-import ./news { Change }
+import ./news { Change, Offer }
 import ./notices { Notice, goes_to, is_one_each }
 import ./rules { asks }
 import ./search_index { Index }
@@ -64,6 +64,11 @@ pub fn Matcher.classify(self, action: Action) -> Change {
   claim describes(result, @past, action)
 
   news.classify(action, @homes)
+}
+
+// Returns the people who have a search that fits, whatever they've been told.
+pub fn Matcher.hunters(self, offer: Offer) -> Set<Text> {
+  Set.of(@index.hunters(offer.home.area, offer.price))
 }
 
 pub spec fn describes(change: Change, past: [Action], action: Action) -> Bool {
