@@ -3,6 +3,8 @@ import cli
 import io
 import printf
 import system
+import ./audit
+import ./audit_report
 import ./comparison
 import ./explain
 import ./history
@@ -10,6 +12,7 @@ import ./invent { Count, World }
 import ./matcher { Matcher }
 import ./notices { Notice }
 import ./older { Fault, OlderMatcher }
+import ./site_log
 import ./tally { Tally }
 import ./timeline { Step }
 
@@ -21,6 +24,7 @@ type Command =
   | compare(file: cli.FileOrDash, CompareOptions)  // compare the matchers on a history
   | invent(Invention)  // print an invented history
   | notices(file: cli.FileOrDash, NoticesOptions)  // print who hears about each change in a history
+  | audit(history: cli.FileOrDash, log: cli.FileOrDash)  // check a log of what the site really sent
 
 data TrialOptions {
   histories: Count = 100,  // how many histories to invent, each with the next seed
@@ -52,6 +56,7 @@ const exit_different: u8 = 1
 const exit_trouble: u8 = 2
 
 type NotText {}
+type TwoDashes {}
 
 fn read_history(file: cli.FileOrDash) -> List<Step> {
   bytes = io.reader_or_stdin(file.path()).read_all()
@@ -151,10 +156,26 @@ fn trial(histories: Count, first: Invention, options: CompareOptions) -> u8 {
 fn conclude(tally: Tally, shown: Size) -> u8 {
   claim result == if tally.differences() == 0 { 0 } else { 1 }
 
-  print_lines(tally.summary())
+  print_lines(tally.summary(:older))
   if shown < tally.differences() { print("Explained {shown} of them. For more, raise --show.") }
-  if tally.differences() == 0 { return 0 }
+  if tally.differences() == 0 { 0 } else { end_with_differences() }
+}
 
+fn audit_log(history_file: cli.FileOrDash, log_file: cli.FileOrDash) -> u8 {
+  if history_file.path() is none and log_file.path() is none { fail TwoDashes {} }
+  steps = read_history(history_file)
+  log = site_log.parse(io.reader_or_stdin(log_file.path()).read_all(), steps)
+
+  audited = audit.run(steps, log)
+  if not audited.findings.is_empty() { print_lines("{audit_report.causes(audited.findings)}\n") }
+
+  var tally = Tally.new()
+  tally.add(audited.outcomes)
+  print_lines(tally.summary(:log))
+  if audited.findings.is_empty() { 0 } else { end_with_differences() }
+}
+
+fn end_with_differences() -> u8 {
   // The runtime only reports lost output if the exit code is 0.
   if Stdout.flush() is :failed(_) { Log.line("homes: couldn't write the whole report") }
 
@@ -175,6 +196,7 @@ fn run(command: Command) -> u8 {
     :compare(file, options) => compare(read_history(file), options)
     :invent(invention) => print_history(invention)
     :notices(file, options) => list_notices(read_history(file), options)
+    :audit(history_file, log_file) => audit_log(history_file, log_file)
   }
 }
 
@@ -188,6 +210,8 @@ fn main() -> u8 {
   run(homes.command) catch e {
     message = match e {
       history.BadLine(bad) => "line {bad.number}: {bad.problem}"
+      site_log.BadLine(bad) => "log line {bad.number}: {bad.problem}"
+      TwoDashes(_) => "the history and the log can't both be standard input"
       NotText(_) => "the history isn't UTF-8 text"
       io.Error(error) => "{error}"
     }

@@ -183,7 +183,7 @@ test "a comparison of a bad history prints nothing but the line" with scenarios 
 
 // Runs any one of the commands that read a history.
 fn run_on(text: Str) -> CommandResult {
-  run_command(each("notices -", "notices - --older", "compare -"), input: text)
+  run_command(each("notices -", "notices - --older", "compare -", "audit - elm"), input: text)
 }
 
 test "a comment after an event is refused" with scenarios {
@@ -258,5 +258,114 @@ test "a carriage return before white space, and a # before the area, are read" w
     """
   with_tool(() => {
     expect run_command("notices -", input: text) == CommandResult { stdout: expected }
+  })
+}
+
+const may = """
+  save s1 ann 200000-320000 Oakfield
+  save s2 bo 250000-290000 Oakfield
+  list L1 300000 14 Elm St, Oakfield
+  reprice L1 290000
+  reprice L1 310000
+  reprice L1 295000
+
+  """
+
+fn run_audit(history_text: Str, log: Str, options: Str = "") -> CommandResult {
+  scenarios.write_file("history", history_text)
+  scenarios.write_file("log", log)
+  run_command("audit history log {options}")
+}
+
+test "a log that agrees gets just the totals" with scenarios {
+  log = "# Sent in May\r\nline 4: bo, price cut at 290000\r\n\r\n"
+    + "  line  4:\tann, price cut at 290000\r\nline 3: ann, new home at 300000"
+  expected = """
+               log  indexed  missing  extra
+    new home     1        1        0      0
+    price cut    2        2        0      0
+    relisting    0        0        0      0
+    The log agrees over 6 events.
+
+    """
+  with_tool(() => {
+    expect run_audit(may, log) == CommandResult { stdout: expected }
+    expect run_command("audit history -", input: log) == CommandResult { stdout: expected }
+    expect run_command("audit - log", input: may) == CommandResult { stdout: expected }
+    expect run_audit("", "").stdout.ends_with("The log agrees over 0 events.\n")
+  })
+}
+
+test "what notices prints passes its history's audit" (seed: Int, name: Text) with scenarios {
+  people = name.words().list() + ["a,b", "a,", ",", "#a", "at", "\u{a0}", "\u{feff}", "Zoë"]
+  var text = ""
+  for at, person in people {
+    if printf.replace_control_chars(person) == person {
+      text.add("save x{at} {person} - Oakfield\n")
+    }
+  }
+
+  for line in invent.history(seed, World { events: 60, people: 3, areas: 2 }) {
+    text.add("{line.event.line()}\n")
+  }
+
+  with_tool(() => {
+    printed = run_command("notices -", input: text)
+    expect printed.exit_code == 0 and run_audit(text, printed.stdout).exit_code == 0
+  })
+}
+
+test "an audit counts findings and people, with commas" with scenarios {
+  var log = "line 4: p0, new home at 1\n"
+  for number in 0..1000 { log.add("line 1: p{number}, new home at 1\n") }
+  expected = """
+    cause      findings  people
+    unsent            3       2
+    not news      1,000   1,000
+    no search         1       1
+
+                 log  indexed  missing  extra
+    new home   1,001        1    1,001      1
+    price cut      0        2        0      2
+    relisting      0        0        0      0
+    The log differs on 1,004 notices over 6 events.
+
+    """
+  with_tool(() => {
+    expect run_audit(may, log) == CommandResult { exit_code: 1, stdout: expected }
+  })
+}
+
+test "a bad log is refused with its own line's number" with scenarios {
+  text = """
+    save s1 ann 200000-320000 Oakfield
+    list L1 300000 14 Elm St, Oakfield
+    reprice L1 290000
+    reprice L1 280000
+
+    """
+  no_event = """
+    line 3: ann, new home at 300000
+
+    line 1: ann, new home at 300000
+    line 4: ann, bargain at 290000
+
+    """
+  comment = "line 2: ann, new home at 300000\nline 3: ann, price cut at 290000 # bounced\n"
+  with_tool(() => {
+    expect run_audit("# May\n{text}", no_event)
+      == refusal("log line 3: the history has no event on line 1")
+    expect run_audit(text, comment)
+      == refusal("log line 2: expected line NUMBER: PERSON, KIND at PRICE")
+    expect run_command("audit elm gone") == refusal(`"gone": no such file or folder`)
+  })
+}
+
+test "two dashes are refused, and a bad history is refused before its log" with scenarios {
+  with_tool(() => {
+    expect run_command("audit - -", input: may)
+      == refusal("the history and the log can't both be standard input")
+    expect run_audit("{may}drop s3", "nonsense") == refusal("line 7: s3 isn't saved")
+    expect run_command("audit history gone") == refusal("line 7: s3 isn't saved")
   })
 }

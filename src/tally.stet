@@ -1,4 +1,4 @@
-// Counts the notices of one comparison or many.
+// Counts the notices of one comparison or many, or of an audit.
 import unicode
 import ./comparison { Outcome, difference_count }
 import ./notices { Kind, Notice }
@@ -64,8 +64,14 @@ pub fn Tally.add(edit self, outcomes: [Outcome]) {
 
 pub fn Tally.differences(self) -> Int { @missing.total() + @extra.total() }
 
-pub fn Tally.summary(self) -> Text {
-  var rows: List<List<Text>> = [["", "older", "indexed", "missing", "extra"]]
+// What the indexed matcher was set against.
+pub table Source | agrees: Str          | differs: Str {
+  older          | "The matchers agree" | "The matchers differ"
+  log            | "The log agrees"     | "The log differs"
+}
+
+pub fn Tally.summary(self, source: Source) -> Text {
+  var rows: List<List<Text>> = [["", source.name, "indexed", "missing", "extra"]]
   for kind in Kind.all {
     (agreed, missing, extra) = (@agreed.of(kind), @missing.of(kind), @extra.of(kind))
     numbers = [agreed + missing, agreed + extra, missing, extra].map(n => n.with_commas())
@@ -73,9 +79,9 @@ pub fn Tally.summary(self) -> Text {
   }
 
   verdict = if @differences() == 0 {
-    "The matchers agree"
+    "{source.agrees}"
   } else {
-    "The matchers differ on {@differences().with_noun("notice")}"
+    "{source.differs} on {@differences().with_noun("notice")}"
   }
 
   table = unicode.format_table(rows, [:left, :right, :right, :right, :right])

@@ -27,9 +27,11 @@ done
 
 # No command loses its output without saying so.
 printf 'withdraw L1\nlist L1 300000 14 Elm Street, Oakfield\n' >> history
+"$PROGRAM" notices history > log
 if [ -c /dev/full ]; then
   for command in 'invent' 'notices history' 'compare history' 'trial --histories 1' \
-    'compare history --fault forgetful' 'trial --histories 1 --fault once'; do
+    'compare history --fault forgetful' 'trial --histories 1 --fault once' \
+    'audit history log' 'audit history /dev/null'; do
     if "$PROGRAM" $command > /dev/full 2> err; then echo "$command: exit code 0"; exit 1; fi
     grep -q "couldn't write" err || { echo "$command: said nothing of a full disk"; exit 1; }
   done
