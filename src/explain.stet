@@ -7,15 +7,13 @@ import ./news
 import ./notices { Kind, Notice }
 import ./rules
 import ./timeline { Action }
+import ./topics { Topic, filed_under, is_about, is_filed, topic_and_area }
 
 type Side = missing | extra
 
 // `at` is the position of the notice's own event. `events` has the positions, in order, of those
 // that bear on it, up to and including that one.
 type Difference { side: Side, notice: Notice, at: Size, events: List<Size> }
-
-// What an event is about.
-type Topic = home(key: Text) | searches(person: Text, area: Text)
 
 // What the indexed matcher did for one person at one event, and why.
 type Reason =
@@ -69,29 +67,10 @@ fn unmatched_in(outcome: Outcome) -> List<(Side, Notice)> {
     + outcome.split.extra.map(notice => (Side.extra, notice))
 }
 
-fn filed_under(by_topic: Map<Topic, List<Size>>, one: Topic, other: Topic) -> List<Size> {
-  claim result.is_sorted()
-  claim every at: Size {
-    result.has(at) == (files(by_topic, one, at) or files(by_topic, other, at))
-  }
-
-  var events = Set<Size>()
-  if by_topic.get(one) is some(positions) { events.extend(positions) }
-  if by_topic.get(other) is some(positions) { events.extend(positions) }
-  events.keys().sorted()
-}
-
 fn notices_on(side: Side, outcome: Outcome) -> [Notice] {
   match side {
     :missing => outcome.split.missing
     :extra => outcome.split.extra
-  }
-}
-
-fn topic_and_area(action: Action) -> (Topic, Text) {
-  match action {
-    :saved(search) | :dropped(search) => (:searches(search.person, search.area), search.area)
-    :listed(home, _) | :repriced(home, _, _) | :withdrawn(home, _) => (:home(home.key), home.area)
   }
 }
 
@@ -192,24 +171,6 @@ fn Reason.words(self, person: Str) -> Text {
 }
 
 // The rest is for the claims.
-
-spec fn is_about(action: Action, topic: Topic) -> Bool {
-  match action {
-    :saved(search) | :dropped(search) => topic == :searches(search.person, search.area)
-    :listed(home, _) | :repriced(home, _, _) | :withdrawn(home, _) => topic == :home(home.key)
-  }
-}
-
-spec fn files(by_topic: Map<Topic, List<Size>>, topic: Topic, at: Size) -> Bool {
-  by_topic.get(topic) is some(positions) and positions.has(at)
-}
-
-spec fn is_filed(by_topic: Map<Topic, List<Size>>, outcomes: [Outcome], end: Int) -> Bool {
-  every topic: Topic, at: Size {
-    files(by_topic, topic, at)
-      == (at < end and outcomes.get(at) is some(outcome) and is_about(outcome.step.action, topic))
-  }
-}
 
 // True if the notice is missing or extra at its event, and is shown with just the events so far of
 // that home, and of that person's searches in its area.
