@@ -1,6 +1,88 @@
 // Lays out an audit's findings.
 import unicode
 import ./audit { Cause, Finding }
+import ./comparison { Outcome }
+import ./notices { Notice }
+import ./topics { Topic, filed_under, topic_and_area }
+
+// Returns the first `limit` findings of each cause, in the order that they came.
+pub fn earliest(findings: [Finding], limit: Size) -> List<Finding> {
+  var seen = List.filled(Cause.all.size, 0), shown = List<Finding>()
+  for finding in findings {
+    if seen[Int(finding.cause)] < limit { shown.push(finding) }
+    seen[Int(finding.cause)] += 1
+  }
+
+  shown
+}
+
+// Returns a paragraph for each of the findings, which are in order of event.
+pub fn paragraphs(findings: [Finding], outcomes: [Outcome]) -> List<Text> {
+  cells = cells_for(Set.of(findings.map(finding => copy finding.person)), outcomes)
+  var written = List<Text>(), by_topic = Map<Topic, List<Size>>(), filed: Size = 0
+  for finding in findings {
+    while filed <= finding.at {
+      by_topic.get_or_insert(topic_and_area(outcomes[filed].step.action).0, []).push(filed)
+      filed += 1
+    }
+
+    events = match topic_and_area(outcomes[finding.at].step.action) {
+      (:home(key), area) => filed_under(by_topic, :home(key), :searches(finding.person, area))
+      (:searches(_, _), _) => [finding.at]
+    }
+
+    written.push(paragraph(finding, events, outcomes, cells))
+  }
+
+  written
+}
+
+// What each side sent, by the event's position and the person. One event can have a notice for
+// everybody, so looking through it again for each paragraph would be slow.
+type Cells {
+  log: Map<(Size, Text), List<Notice>> = Map(),
+  indexed: Map<(Size, Text), List<Notice>> = Map(),
+}
+
+fn cells_for(people: Set<Text>, outcomes: [Outcome]) -> Cells {
+  var cells = Cells {}
+  for at, outcome in outcomes {
+    for notice in outcome.split.agreed + outcome.split.missing {
+      if people.has(notice.person) {
+        cells.log.get_or_insert((at, notice.person), []).push(notice)
+      }
+    }
+
+    for notice in outcome.split.agreed + outcome.split.extra {
+      if people.has(notice.person) {
+        cells.indexed.get_or_insert((at, notice.person), []).push(notice)
+      }
+    }
+  }
+
+  cells
+}
+
+fn paragraph(finding: Finding, events: [Size], outcomes: [Outcome], cells: Cells) -> Text {
+  var rows: List<List<Text>> = [["line", "event", "log", "indexed"]]
+  for at in events {
+    line = outcomes[at].step.line
+    logged = cell(cells.log.get((at, finding.person)) else [])
+    indexed = cell(cells.indexed.get((at, finding.person)) else [])
+    rows.push(["{line.number}", line.event.line(), logged, indexed])
+  }
+
+  heading = "line {outcomes[finding.at].step.line.number}: {finding.person}, {finding.cause.label}"
+  "{heading}\n" + unicode.format_table(rows, [:right]).lines().map(line => "  {line}\n").join("")
+}
+
+fn cell(sent: [Notice]) -> Text {
+  if sent.is_empty() { return "-" }
+  sent
+    .sorted_by(notice => (notice.price, Int(notice.kind)))
+    .map(notice => "{notice.kind.label} at {notice.price}")
+    .join(", ")
+}
 
 // Returns a table of the causes that occur.
 pub fn causes(findings: [Finding]) -> Text {

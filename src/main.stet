@@ -24,7 +24,7 @@ type Command =
   | compare(file: cli.FileOrDash, CompareOptions)  // compare the matchers on a history
   | invent(Invention)  // print an invented history
   | notices(file: cli.FileOrDash, NoticesOptions)  // print who hears about each change in a history
-  | audit(history: cli.FileOrDash, log: cli.FileOrDash)  // check a log of what the site really sent
+  | audit(history: cli.FileOrDash, log: cli.FileOrDash, AuditOptions)  // check what the site sent
 
 data TrialOptions {
   histories: Count = 100,  // how many histories to invent, each with the next seed
@@ -46,11 +46,16 @@ data NoticesOptions {
   older: Bool,  // use the older matcher
 }
 
+data AuditOptions {
+  show: Size = 3,  // how many findings of each cause to show
+}
+
 Homes is cli.Cli { command as "COMMAND" }
 TrialOptions is cli.Cli
 CompareOptions is cli.Cli { fault as "--fault" }
 Invention is cli.Cli
 NoticesOptions is cli.Cli
+AuditOptions is cli.Cli
 
 const exit_different: u8 = 1
 const exit_trouble: u8 = 2
@@ -161,17 +166,20 @@ fn conclude(tally: Tally, shown: Size) -> u8 {
   if tally.differences() == 0 { 0 } else { end_with_differences() }
 }
 
-fn audit_log(history_file: cli.FileOrDash, log_file: cli.FileOrDash) -> u8 {
+fn audit_log(history_file: cli.FileOrDash, log_file: cli.FileOrDash, options: AuditOptions) -> u8 {
   if history_file.path() is none and log_file.path() is none { fail TwoDashes {} }
   steps = read_history(history_file)
   log = site_log.parse(io.reader_or_stdin(log_file.path()).read_all(), steps)
 
   audited = audit.run(steps, log)
+  shown = audit_report.earliest(audited.findings, options.show)
+  for paragraph in audit_report.paragraphs(shown, audited.outcomes) { print_lines("{paragraph}\n") }
   if not audited.findings.is_empty() { print_lines("{audit_report.causes(audited.findings)}\n") }
 
   var tally = Tally.new()
   tally.add(audited.outcomes)
   print_lines(tally.summary(:log))
+  if shown.size < audited.findings.size { print("For more findings, raise --show.") }
   if audited.findings.is_empty() { 0 } else { end_with_differences() }
 }
 
@@ -196,7 +204,7 @@ fn run(command: Command) -> u8 {
     :compare(file, options) => compare(read_history(file), options)
     :invent(invention) => print_history(invention)
     :notices(file, options) => list_notices(read_history(file), options)
-    :audit(history_file, log_file) => audit_log(history_file, log_file)
+    :audit(history_file, log_file, options) => audit_log(history_file, log_file, options)
   }
 }
 

@@ -329,10 +329,11 @@ test "an audit counts findings and people, with commas" with scenarios {
     price cut      0        2        0      2
     relisting      0        0        0      0
     The log differs on 1,004 notices over 6 events.
+    For more findings, raise --show.
 
     """
   with_tool(() => {
-    expect run_audit(may, log) == CommandResult { exit_code: 1, stdout: expected }
+    expect run_audit(may, log, "--show 0") == CommandResult { exit_code: 1, stdout: expected }
   })
 }
 
@@ -367,5 +368,229 @@ test "two dashes are refused, and a bad history is refused before its log" with 
       == refusal("the history and the log can't both be standard input")
     expect run_audit("{may}drop s3", "nonsense") == refusal("line 7: s3 isn't saved")
     expect run_command("audit history gone") == refusal("line 7: s3 isn't saved")
+  })
+}
+
+test "a skipped cut is unsent, and the later one only a knock-on" with scenarios {
+  log = """
+    line 3: ann, new home at 300000
+    line 4: bo, price cut at 290000
+    line 6: ann, price cut at 295000
+
+    """
+  expected = """
+    line 4: ann, unsent
+      line  event                               log                 indexed
+         1  save s1 ann 200000-320000 Oakfield  -                   -
+         3  list L1 300000 14 Elm St, Oakfield  new home at 300000  new home at 300000
+         4  reprice L1 290000                   -                   price cut at 290000
+
+    line 6: ann, knock-on
+      line  event                               log                  indexed
+         1  save s1 ann 200000-320000 Oakfield  -                    -
+         3  list L1 300000 14 Elm St, Oakfield  new home at 300000   new home at 300000
+         4  reprice L1 290000                   -                    price cut at 290000
+         5  reprice L1 310000                   -                    -
+         6  reprice L1 295000                   price cut at 295000  -
+
+    cause     findings  people
+    knock-on         1       1
+    unsent           1       1
+
+               log  indexed  missing  extra
+    new home     1        1        0      0
+    price cut    2        2        1      1
+    relisting    0        0        0      0
+    The log differs on 2 notices over 6 events.
+
+    """
+  with_tool(() => {
+    expect run_audit(may, log) == CommandResult { exit_code: 1, stdout: expected }
+  })
+}
+
+test "each finding is shown with its home's events, or with just its save or drop" with scenarios {
+  text = """
+    save s1 ann 200000-320000 Oakfield
+    save s2 bo 250000-290000 Oakfield
+    list L1 300000 14 Elm St, Oakfield
+    withdraw L1
+    list L2 300000 14 Elm Street, Oakfield
+    withdraw L2
+    list L3 290000 14 Elm St, Oakfield
+    drop s2
+
+    """
+  log = """
+    line 8: bo, new home at 1
+    line 3: ann, relisting at 300000
+    line 3: ann, new home at 300000
+    line 3: bo, new home at 300000
+    line 5: ann, relisting at 300000
+    line 7: ann, new home at 290000
+    line 7: bo, relisting at 290000
+
+    """
+  expected = """
+    line 3: ann, duplicate
+      line  event                               log                                      indexed
+         1  save s1 ann 200000-320000 Oakfield  -                                        -
+         3  list L1 300000 14 Elm St, Oakfield  new home at 300000, relisting at 300000  new home at 300000
+
+    line 3: bo, no search
+      line  event                               log                 indexed
+         2  save s2 bo 250000-290000 Oakfield   -                   -
+         3  list L1 300000 14 Elm St, Oakfield  new home at 300000  -
+
+    line 5: ann, not news
+      line  event                                   log                                      indexed
+         1  save s1 ann 200000-320000 Oakfield      -                                        -
+         3  list L1 300000 14 Elm St, Oakfield      new home at 300000, relisting at 300000  new home at 300000
+         4  withdraw L1                             -                                        -
+         5  list L2 300000 14 Elm Street, Oakfield  relisting at 300000                      -
+
+    line 7: ann, misworded
+      line  event                                   log                                      indexed
+         1  save s1 ann 200000-320000 Oakfield      -                                        -
+         3  list L1 300000 14 Elm St, Oakfield      new home at 300000, relisting at 300000  new home at 300000
+         4  withdraw L1                             -                                        -
+         5  list L2 300000 14 Elm Street, Oakfield  relisting at 300000                      -
+         6  withdraw L2                             -                                        -
+         7  list L3 290000 14 Elm St, Oakfield      new home at 290000                       relisting at 290000
+
+    line 8: bo, not news
+      line  event    log            indexed
+         8  drop s2  new home at 1  -
+
+    cause      findings  people
+    duplicate         1       1
+    misworded         1       1
+    not news          2       2
+    no search         1       1
+
+               log  indexed  missing  extra
+    new home     4        1        3      0
+    price cut    0        0        0      0
+    relisting    3        2        2      1
+    The log differs on 6 notices over 8 events.
+
+    """
+  with_tool(() => {
+    expect run_audit(text, log) == CommandResult { exit_code: 1, stdout: expected }
+  })
+}
+
+test "a wrong price can silence the next cut" with scenarios {
+  text = """
+    save s1 ann 200000-320000 Oakfield
+    list L1 300000 14 Elm St, Oakfield
+    reprice L1 290000
+    reprice L1 280000
+
+    """
+  log = """
+    line 2: ann, new home at 290000
+    line 4: ann, price cut at 280000
+    line 4: ann, price cut at 280000
+
+    """
+  expected = """
+    line 2: ann, misworded
+      line  event                               log                 indexed
+         1  save s1 ann 200000-320000 Oakfield  -                   -
+         2  list L1 300000 14 Elm St, Oakfield  new home at 290000  new home at 300000
+
+    line 3: ann, knock-on
+      line  event                               log                 indexed
+         1  save s1 ann 200000-320000 Oakfield  -                   -
+         2  list L1 300000 14 Elm St, Oakfield  new home at 290000  new home at 300000
+         3  reprice L1 290000                   -                   price cut at 290000
+
+    line 4: ann, duplicate
+      line  event                               log                                       indexed
+         1  save s1 ann 200000-320000 Oakfield  -                                         -
+         2  list L1 300000 14 Elm St, Oakfield  new home at 290000                        new home at 300000
+         3  reprice L1 290000                   -                                         price cut at 290000
+         4  reprice L1 280000                   price cut at 280000, price cut at 280000  price cut at 280000
+
+    cause      findings  people
+    duplicate         1       1
+    knock-on          1       1
+    misworded         1       1
+
+               log  indexed  missing  extra
+    new home     1        1        1      1
+    price cut    2        2        1      1
+    relisting    0        0        0      0
+    The log differs on 4 notices over 4 events.
+
+    """
+  with_tool(() => {
+    expect run_audit(text, log) == CommandResult { exit_code: 1, stdout: expected }
+  })
+}
+
+test "--show counts each cause separately" with scenarios {
+  text = """
+    save s1 bo 200000-320000 Oakfield
+    save s2 ann 200000-320000 Oakfield
+    list L1 300000 14 Elm St, Oakfield
+    list L2 250000 9 Mill Lane, Oakfield
+    list L3 400000 2 Park Rd, Oakfield
+
+    """
+  log = """
+    line 5: bo, new home at 400000
+    line 4: bo, new home at 250000
+
+    """
+  expected = """
+    line 3: ann, unsent
+      line  event                               log  indexed
+         2  save s2 ann 200000-320000 Oakfield  -    -
+         3  list L1 300000 14 Elm St, Oakfield  -    new home at 300000
+
+    line 5: bo, no search
+      line  event                               log                 indexed
+         1  save s1 bo 200000-320000 Oakfield   -                   -
+         5  list L3 400000 2 Park Rd, Oakfield  new home at 400000  -
+
+    cause      findings  people
+    unsent            3       2
+    no search         1       1
+
+               log  indexed  missing  extra
+    new home     2        4        1      3
+    price cut    0        0        0      0
+    relisting    0        0        0      0
+    The log differs on 4 notices over 5 events.
+    For more findings, raise --show.
+
+    """
+  with_tool(() => {
+    expect run_audit(text, log, "--show 1") == CommandResult { exit_code: 1, stdout: expected }
+  })
+}
+
+test "a cell's notices go by price and then by kind, and names are safe to print" with scenarios {
+  log = [
+    "relisting at 10", "price cut at 10", "new home at 11", "new home at 10", "relisting at 9",
+  ].map(notice => "line 1: a\u{1b}, {notice}\n")
+  cell = "relisting at 9, new home at 10, price cut at 10, relisting at 10, new home at 11"
+  with_tool(() => {
+    lines = run_audit("save s bo 0- Oak", log.join("")).stdout.lines().map(line => copy line)
+    expect lines[0] == "line 1: a\u{fffd}, duplicate"
+    expect lines[2] == "     1  save s bo 0- Oak  {cell}  -"
+  })
+}
+
+test "three findings of a cause are shown by default" with scenarios {
+  count = each(3, 4)
+  var log = ""
+  for number in 0..count { log.add("line 1: p{number}, new home at 1\n") }
+  with_tool(() => {
+    report = run_audit("save s bo 0- Oak", log).stdout
+    expect report.count(", not news\n") == 3
+    expect report.ends_with("For more findings, raise --show.\n") == (count == 4)
   })
 }
