@@ -20,19 +20,22 @@ pub table Cause | label: Str {
 // One person whose notices differ at one event. `at` is the event's position.
 pub data Finding { at: Size, person: Text, cause: Cause }
 
-// There's an outcome for each event. The findings are in order of event, and then of person.
-pub data Audit { outcomes: List<Outcome>, findings: List<Finding> }
+// There's an outcome for each event, but only those from position `start` on were audited. The
+// findings are in order of event, and then of person.
+pub data Audit { outcomes: List<Outcome>, start: Size, findings: List<Finding> }
 
-// `log` has the notices that were logged at each of the steps.
-pub fn run(take steps: List<Step>, log: [List<Notice>]) -> Audit {
+// `log` has the notices that were logged at each of the steps. Before `start`, the site is taken to
+// have sent just what the indexed matcher did.
+pub fn run(take steps: List<Step>, log: [List<Notice>], start: Size) -> Audit {
   require log.size == steps.size
 
   var indexed = Matcher.new(), told = Told {}
   var outcomes = List<Outcome>(), findings = List<Finding>()
   for at, step in take steps {
     change = indexed.classify(step.action)
-    logged = log[at]
-    split = comparison.split(logged, indexed.apply(step.action))
+    sent = indexed.apply(step.action)
+    logged = if at < start { sent[..] } else { log[at][..] }
+    split = comparison.split(logged, sent)
     people = people_who_differ(split)
     if not people.is_empty() {
       hunters = if change is :offer(offer) { indexed.hunters(offer) } else { Set() }
@@ -47,7 +50,7 @@ pub fn run(take steps: List<Step>, log: [List<Notice>]) -> Audit {
     outcomes.push(Outcome { step, change, split })
   }
 
-  Audit { outcomes, findings }
+  Audit { outcomes, start, findings }
 }
 
 fn people_who_differ(split: Split) -> List<Text> {

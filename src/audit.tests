@@ -2,10 +2,10 @@ import ./history
 import ./site_log
 import ./timeline
 
-fn found(lines: [Str], log: [Str]) -> List<Text> {
+fn found(lines: [Str], log: [Str], start: Size = 0) -> List<Text> {
   steps = timeline.resolve(history.parse(lines.join("\n")))
   logged = site_log.parse(log.map(line => "line {line}").join("\n"), steps)
-  run(steps, logged).findings.map(one => "{one.at + 1}: {one.person}, {one.cause.label}")
+  run(steps, logged, start).findings.map(one => "{one.at + 1}: {one.person}, {one.cause.label}")
 }
 
 const ann = "save a ann - Oak"
@@ -68,4 +68,10 @@ test "an event's findings are in order of person" {
   lines = ["save c cy - Oak", ann, listed]
   expect found(lines, ["3: bo, new home at 9", "3: Zed, new home at 9"])
     == ["3: Zed, no search", "3: ann, unsent", "3: bo, no search", "3: cy, unsent"]
+}
+
+test "before the start, people were told just what the indexed matcher sent" {
+  lines = [ann, listed, "reprice L 10", "reprice L 9", "reprice L 8"]
+  expect found(lines, ["4: ann, price cut at 9", "2: ann, new home at 1"], start: 2)
+    == ["4: ann, already told", "5: ann, unsent"]
 }

@@ -1,6 +1,6 @@
 // Lays out an audit's findings.
 import unicode
-import ./audit { Cause, Finding }
+import ./audit { Audit, Cause, Finding }
 import ./comparison { Outcome }
 import ./notices { Notice }
 import ./topics { Topic, filed_under, topic_and_area }
@@ -17,7 +17,8 @@ pub fn earliest(findings: [Finding], limit: Size) -> List<Finding> {
 }
 
 // Returns a paragraph for each of the findings, which are in order of event.
-pub fn paragraphs(findings: [Finding], outcomes: [Outcome]) -> List<Text> {
+pub fn paragraphs(findings: [Finding], audited: Audit) -> List<Text> {
+  outcomes = audited.outcomes
   cells = cells_for(Set.of(findings.map(finding => copy finding.person)), outcomes)
   var written = List<Text>(), by_topic = Map<Topic, List<Size>>(), filed: Size = 0
   for finding in findings {
@@ -31,7 +32,7 @@ pub fn paragraphs(findings: [Finding], outcomes: [Outcome]) -> List<Text> {
       (:searches(_, _), _) => [finding.at]
     }
 
-    written.push(paragraph(finding, events, outcomes, cells))
+    written.push(paragraph(finding, events, audited, cells))
   }
 
   written
@@ -63,16 +64,22 @@ fn cells_for(people: Set<Text>, outcomes: [Outcome]) -> Cells {
   cells
 }
 
-fn paragraph(finding: Finding, events: [Size], outcomes: [Outcome], cells: Cells) -> Text {
+fn paragraph(finding: Finding, events: [Size], audited: Audit, cells: Cells) -> Text {
   var rows: List<List<Text>> = [["line", "event", "log", "indexed"]]
   for at in events {
-    line = outcomes[at].step.line
-    logged = cell(cells.log.get((at, finding.person)) else [])
+    line = audited.outcomes[at].step.line
+    logged = if at < audited.start {
+      "?"
+    } else {
+      cell(cells.log.get((at, finding.person)) else [])
+    }
+
     indexed = cell(cells.indexed.get((at, finding.person)) else [])
     rows.push(["{line.number}", line.event.line(), logged, indexed])
   }
 
-  heading = "line {outcomes[finding.at].step.line.number}: {finding.person}, {finding.cause.label}"
+  number = audited.outcomes[finding.at].step.line.number
+  heading = "line {number}: {finding.person}, {finding.cause.label}"
   "{heading}\n" + unicode.format_table(rows, [:right]).lines().map(line => "  {line}\n").join("")
 }
 

@@ -47,7 +47,8 @@ data NoticesOptions {
 }
 
 data AuditOptions {
-  show: Size = 3,  // how many findings of each cause to show
+  show: Size = 3,   // how many findings of each cause to show
+  from: Count = 1,  // audit only the events from this line of the history on
 }
 
 Homes is cli.Cli { command as "COMMAND" }
@@ -62,6 +63,7 @@ const exit_trouble: u8 = 2
 
 type NotText {}
 type TwoDashes {}
+type NothingToAudit { from: Count }
 
 fn read_history(file: cli.FileOrDash) -> List<Step> {
   bytes = io.reader_or_stdin(file.path()).read_all()
@@ -166,18 +168,25 @@ fn conclude(tally: Tally, shown: Size) -> u8 {
   if tally.differences() == 0 { 0 } else { end_with_differences() }
 }
 
+// Returns the position of the first event that's on line `from` or after it.
+fn first_audited(steps: [Step], from: Count) -> Size {
+  if from == 1 { return 0 }  // A whole history can be audited, even if it's empty.
+  steps.find_where(step => step.line.number >= from) else fail NothingToAudit { from }
+}
+
 fn audit_log(history_file: cli.FileOrDash, log_file: cli.FileOrDash, options: AuditOptions) -> u8 {
   if history_file.path() is none and log_file.path() is none { fail TwoDashes {} }
   steps = read_history(history_file)
   log = site_log.parse(io.reader_or_stdin(log_file.path()).read_all(), steps)
+  start = first_audited(steps, options.from)
 
-  audited = audit.run(steps, log)
+  audited = audit.run(steps, log, start)
   shown = audit_report.earliest(audited.findings, options.show)
-  for paragraph in audit_report.paragraphs(shown, audited.outcomes) { print_lines("{paragraph}\n") }
+  for paragraph in audit_report.paragraphs(shown, audited) { print_lines("{paragraph}\n") }
   if not audited.findings.is_empty() { print_lines("{audit_report.causes(audited.findings)}\n") }
 
   var tally = Tally.new()
-  tally.add(audited.outcomes)
+  tally.add(audited.outcomes[start..])
   print_lines(tally.summary(:log))
   if shown.size < audited.findings.size { print("For more findings, raise --show.") }
   if audited.findings.is_empty() { 0 } else { end_with_differences() }
@@ -220,6 +229,8 @@ fn main() -> u8 {
       history.BadLine(bad) => "line {bad.number}: {bad.problem}"
       site_log.BadLine(bad) => "log line {bad.number}: {bad.problem}"
       TwoDashes(_) => "the history and the log can't both be standard input"
+      NothingToAudit(nothing) =>
+        "--from: the history has no event on line {nothing.from} or after it"
       NotText(_) => "the history isn't UTF-8 text"
       io.Error(error) => "{error}"
     }

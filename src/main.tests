@@ -594,3 +594,56 @@ test "three findings of a cause are shown by default" with scenarios {
     expect report.ends_with("For more findings, raise --show.\n") == (count == 4)
   })
 }
+
+test "a log can start late" with scenarios {
+  log = """
+    line 3: cy, new home at 300000
+    line 6: ann, price cut at 295000
+
+    """
+  expected = """
+    line 6: ann, already told
+      line  event                               log                  indexed
+         1  save s1 ann 200000-320000 Oakfield  ?                    -
+         3  list L1 300000 14 Elm St, Oakfield  ?                    new home at 300000
+         4  reprice L1 290000                   ?                    price cut at 290000
+         5  reprice L1 310000                   -                    -
+         6  reprice L1 295000                   price cut at 295000  -
+
+    cause         findings  people
+    already told         1       1
+
+               log  indexed  missing  extra
+    new home     0        0        0      0
+    price cut    1        0        1      0
+    relisting    0        0        0      0
+    The log differs on 1 notice over 2 events.
+
+    """
+  with_tool(() => {
+    expect run_audit(may, log, "--from 5") == CommandResult { exit_code: 1, stdout: expected }
+  })
+}
+
+test "--from counts lines and not events, and needs an event to audit" with scenarios {
+  with_tool(() => {
+    log = run_command("notices elm").stdout
+    for (from, events) in [(1, "12 events"), (2, "12 events"), (7, "7 events"), (17, "1 event")] {
+      expect run_audit(elm_street, log, "--from {from}").stdout.ends_with("agrees over {events}.\n")
+    }
+
+    expect run_audit("{elm_street}# June\n", log, "--from 18")
+      == refusal("--from: the history has no event on line 18 or after it")
+    expect run_audit("", "", "--from 1").exit_code == 0
+    expect run_audit("", "", "--from 2").exit_code == 2
+    expect run_audit(elm_street, log, "--from 0").exit_code == 2
+  })
+}
+
+test "the log's lines are checked, even before --from" with scenarios {
+  from = each(5, 99)
+  with_tool(() => {
+    expect run_audit(elm_street, "line 1: ann, new home at 5", "--from {from}")
+      == refusal("log line 1: the history has no event on line 1")
+  })
+}
