@@ -5,48 +5,63 @@ import ./matcher { Matcher }
 import ./older { OlderMatcher }
 import ./timeline
 
-type Person = ann | bo
-type Area = oak | ash
-type Agent = first | second
-type Amount = Int where 0 <= it <= 6
+pub type Person = ann | bo
+pub type Area = oak | ash
+pub type Agent = first | second
+pub type Amount = Int where 0 <= it <= 6
 
 // Each agent spells an address in their own way.
-table House  | area: Area | first: Str          | second: Str {
-  elm_in_oak | :oak       | "1 Elm Street, Oak" | "1 ELM ST., OAK"
-  elm_in_ash | :ash       | "1 Elm Street, Ash" | "1 elm st,ash"
+pub table House | area: Area | first: Str          | second: Str {
+  elm_in_oak    | :oak       | "1 Elm Street, Oak" | "1 ELM ST., OAK"
+  elm_in_ash    | :ash       | "1 Elm Street, Ash" | "1 elm st,ash"
 }
 
-data Want { person: Person, area: Area, low: Amount, span: Amount? }
+pub data Want { person: Person, area: Area, low: Amount, span: Amount? }
 
 // `ask` lists a house, or reprices it if that agent has it listed.
-type Move = want(Want) | drop_oldest | ask(House, Agent, Amount) | withdraw(House, Agent)
+pub type Move = want(Want) | drop_oldest | ask(House, Agent, Amount) | withdraw(House, Agent)
 
-type Model {
+// A change that's news, with those whose searches fit it and those of them who hear.
+pub data News { kind: Text, price: Int, wanted_by: List<Person> = [], heard_by: List<Person> = [] }
+
+pub data Model {
   lines: List<Text> = [],
   wants: List<(Int, Want)> = [],
   listed: Map<(House, Agent), Int> = Map(),
   same_prices: Map<House, List<Int>> = Map(),  // what was on offer just after its last new price
   told: List<(Person, House, Int)> = [],
   notices: List<Text> = [],
+
+  // These are for the model of an audit. Each is by the number of a line.
+  search_on: Map<Int, Want> = Map(),
+  house_on: Map<Int, House> = Map(),
+  news_on: Map<Int, News> = Map(),
 }
 
-fn Model.play(edit self, move: Move) {
+pub fn Model.play(edit self, move: Move) {
   match move {
     :want(want) => {
       high = if want.span is some(span) { "{want.low + span}" } else { "" }
       @wants.push((@lines.size, want))
       @lines.push("save s{@lines.size} {want.person.name} {want.low}-{high} {want.area.name}")
+      @search_on[@lines.size] = want
     }
-    :drop_oldest => if not @wants.is_empty() { @lines.push("drop s{@wants.remove(0).0}") }
+    :drop_oldest => if not @wants.is_empty() {
+      (id, want) = @wants.remove(0)
+      @lines.push("drop s{id}")
+      @search_on[@lines.size] = want
+    }
     :ask(house, agent, price) => @ask(house, agent, price)
     :withdraw(house, agent) => if @listed.swap_remove((house, agent)) is not none {
       @lines.push("withdraw {house.name}-{agent.name}")
+      @house_on[@lines.size] = house
     }
   }
 }
 
 fn Model.ask(edit self, house: House, agent: Agent, price: Int) {
   id = "{house.name}-{agent.name}"
+  @house_on[@lines.size + 1] = house
   if @listed.put((house, agent), price) is some(before) {
     @lines.push("reprice {id} {price}")
     if price == before { return }
@@ -61,6 +76,7 @@ fn Model.ask(edit self, house: House, agent: Agent, price: Int) {
 }
 
 fn Model.announce(edit self, house: House, kind: Str, price: Int) {
+  var news = News { kind: kind.replace("_", " "), price }
   for person in Person.all {
     is_wanted = @wants.any(((_, want)) => {
       top = want.low + (want.span else price)
@@ -68,11 +84,15 @@ fn Model.announce(edit self, house: House, kind: Str, price: Int) {
     })
 
     is_lowest = @told.all(told => told.0 != person or told.1 != house or price < told.2)
+    if is_wanted { news.wanted_by.push(person) }
     if is_wanted and is_lowest {
+      news.heard_by.push(person)
       @told.push((person, house, price))
       @notices.push("{@lines.size} {person.name} {kind} {price}")
     }
   }
+
+  @news_on[@lines.size] = news
 }
 
 test "both matchers send just what the model sends" (first: [Want], rounds: [[Move; 6]]) {
