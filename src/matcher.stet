@@ -68,6 +68,10 @@ pub fn Matcher.classify(self, action: Action) -> Change {
 
 // Returns the people who have a search that fits, whatever they've been told.
 pub fn Matcher.hunters(self, offer: Offer) -> Set<Text> {
+  claim every person: Text {
+    result.has(person) == rules.wants(@past, person, offer.home, offer.price)
+  }
+
   Set.of(@index.hunters(offer.home.area, offer.price))
 }
 
