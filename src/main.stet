@@ -174,13 +174,32 @@ fn first_audited(steps: [Step], from: Count) -> Size {
   steps.find_where(step => step.line.number >= from) else fail NothingToAudit { from }
 }
 
+// True if no audit so far has had a finding.
+spec fn log_agrees() -> Bool {
+  every audit.run returned audited { audited.findings.is_empty() }
+}
+
 fn audit_log(history_file: cli.FileOrDash, log_file: cli.FileOrDash, options: AuditOptions) -> u8 {
+  claim OlderMatcher.start never called and OlderMatcher.apply never called
+  claim audit.run.calls.size == if succeeds { 1 } else { 0 }
+  claim Tally.add.calls.size == audit.run.calls.size
+  claim before Tally.add(_, counted) {
+    any audit.run returned audited {
+      audited.start <= audited.outcomes.size and counted == audited.outcomes[audited.start..]
+    }
+  }
+
+  claim if succeeds {
+    result == if log_agrees() { 0 } else { 1 }
+  }
+
   if history_file.path() is none and log_file.path() is none { fail TwoDashes {} }
   steps = read_history(history_file)
   log = site_log.parse(io.reader_or_stdin(log_file.path()).read_all(), steps)
   start = first_audited(steps, options.from)
 
   audited = audit.run(steps, log, start)
+  prove log_agrees() == audited.findings.is_empty()
   shown = audit_report.earliest(audited.findings, options.show)
   for paragraph in audit_report.paragraphs(shown, audited) { print_lines("{paragraph}\n") }
   if not audited.findings.is_empty() { print_lines("{audit_report.causes(audited.findings)}\n") }
@@ -193,6 +212,8 @@ fn audit_log(history_file: cli.FileOrDash, log_file: cli.FileOrDash, options: Au
 }
 
 fn end_with_differences() -> u8 {
+  claim result == 1
+
   // The runtime only reports lost output if the exit code is 0.
   if Stdout.flush() is :failed(_) { Log.line("homes: couldn't write the whole report") }
 
@@ -208,6 +229,12 @@ fn run(command: Command) -> u8 {
     result == if all_agree() { 0 } else { 1 }
   }
 
+  claim if fails { audit.run never called }
+  claim if succeeds and command is :audit(_, _, _) { audit.run called }
+  claim if succeeds and audit.run called {
+    result == if log_agrees() { 0 } else { 1 }
+  }
+
   match command {
     :trial(size, invention, options) => trial(size.histories, invention, options)
     :compare(file, options) => compare(read_history(file), options)
@@ -221,6 +248,10 @@ fn main() -> u8 {
   // The exit code never hides a difference, and never makes one up.
   claim if comparison.run called {
     result == if all_agree() { 0 } else { 1 }
+  }
+
+  claim if audit.run called {
+    result == if log_agrees() { 0 } else { 1 }
   }
 
   homes = cli.read<Homes>("homes") catch e { return cli.report(e) }
