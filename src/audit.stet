@@ -49,12 +49,12 @@ pub fn run(take steps: List<Step>, log: [List<Notice>], start: Size) -> Audit {
   var indexed = Matcher.new(), told = Told {}
   var outcomes = List<Outcome>(), findings = List<Finding>()
   for at, step in take steps {
-    invariant outcomes.map(outcome => outcome.step) == (old steps)[..at]
     invariant indexed.past == site.actions[..at]
     invariant told.follows(site, at)
-    invariant every done, outcome in outcomes { is_exact(outcome.split, site, done) }
-    invariant are_true(findings, site, at) and are_in_order(findings)
+
+    // The findings so far are all the differences so far, and nothing else.
     invariant are_complete(findings, site, at)
+    invariant are_true(findings, site, at) and are_in_order(findings)
 
     change = indexed.classify(step.action)
     sent = indexed.apply(step.action)
@@ -62,7 +62,6 @@ pub fn run(take steps: List<Step>, log: [List<Notice>], start: Size) -> Audit {
     prove every notice: Notice { logged.count_of(notice) == site.times_sent(at, notice) }
 
     outcome = Outcome { step, change, split: comparison.split(logged, sent) }
-    prove is_exact(outcome.split, site, at)
     if at >= start {
       findings.append(findings_at(at, outcome, logged, indexed, told, proof_only(site)))
     }

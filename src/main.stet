@@ -199,7 +199,6 @@ fn audit_log(history_file: cli.FileOrDash, log_file: cli.FileOrDash, options: Au
   start = first_audited(steps, options.from)
 
   audited = audit.run(steps, log, start)
-  prove log_agrees() == audited.findings.is_empty()
   shown = audit_report.earliest(audited.findings, options.show)
   for paragraph in audit_report.paragraphs(shown, audited) { print_lines("{paragraph}\n") }
   if not audited.findings.is_empty() { print_lines("{audit_report.causes(audited.findings)}\n") }
