@@ -37,3 +37,26 @@ awk 'BEGIN {
 }' > shapes
 timeout 30 "$PROGRAM" notices shapes > out
 test "$(cat out)" = 'line 800001: ann, new home at 599999'
+
+# An audit of 200,000 events, with a log that agrees, in another order, and then with an empty one.
+"$PROGRAM" invent --events 200000 --people 20000 --areas 500 > country
+"$PROGRAM" notices country | sort > log
+timeout 30 "$PROGRAM" audit country log > out
+grep -qx 'The log agrees over 200,000 events.' out
+
+code=0
+timeout 30 "$PROGRAM" audit country /dev/null > out || code=$?
+test "$code" -eq 1
+test "$(awk '$1 == "unsent" { print $2 }' out | tr -d ,)" -eq "$(wc -l < log)"
+
+# Every finding is shown at one event that has 200,000 of them. Looking through that event's notices
+# for each would take 40 billion tests.
+awk 'BEGIN {
+  for (i = 0; i < 200000; i++) print "save s" i, "p" i, "- Oakfield"
+  print "list L 5 14 Elm Street, Oakfield"
+}' > crowd
+"$PROGRAM" notices crowd | sed 's/at 5$/at 6/' > log
+code=0
+timeout 30 "$PROGRAM" audit crowd log --show 200000 > out || code=$?
+test "$code" -eq 1
+test "$(grep -c ', misworded$' out)" -eq 200000
