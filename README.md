@@ -3,7 +3,7 @@ A listings website tells house hunters when a home fits their saved search. Its 
 Go, tests every search on every change. This command has a replacement that indexes searches by area
 and price, and keeps only the Go code's address matching. It gives both the same listing histories,
 and reports each notice that the replacement **misses** or sends as an **extra**, with the events
-that explain it.
+that explain it. It can also audit a log of what the live site really sent.
 
 ## Running it
 Build it with `stet build`, which needs Go 1.23 or later and a C compiler. Keep the folder
@@ -13,8 +13,8 @@ tmp/main.foreign beside the program.
     tmp/main invent --seed 7 | tmp/main compare -   # or on one, which you can save and edit
     tmp/main notices examples/elm-street.txt        # who hears what; add --older for the Go matcher
 
-Each command has `--help`. The exit code is 1 if the matchers differ, and 2 for a bad history or
-option.
+Each command has `--help`. The exit code is 1 if the matchers differ or an audit has a finding, and
+2 for a bad history, log or option.
 
 The two matchers follow the same rules, so they should agree. To see a report, plant a fault in the
 older one:
@@ -46,6 +46,68 @@ told that person. The first 10 differences are explained, and `--show N` changes
 | `eager` | announces every cut, whatever the person was told |
 | `once` | never sends a second notice about a home |
 | `strict` | leaves out the top price of a range |
+
+## Auditing the live site
+`audit HISTORY LOG` says where the site's notices differ from the indexed matcher's, and why. It
+never runs the older matcher. Either file may be `-`, but not both.
+
+The log has a notice on each line, as `notices` prints them, in any order. It may name any person
+and any event, and a repeated line was sent twice. Spacing, blank lines, comments and carriage
+returns are as in a history. The first line that's malformed, or whose number isn't an event's, is
+refused with its number in the log.
+
+This site skipped Ann's cut to 290000, and later told her of a cut to 295000:
+
+    $ tmp/main audit examples/elm-street.txt examples/elm-street-sent.txt
+    line 6: ann, unsent
+      line  event                                   log                 indexed
+         2  save s1 ann 200000-320000 Oakfield      -                   -
+         3  save s2 ann 280000- Oakfield            -                   -
+         5  list L1 300000 14 Elm Street, Oakfield  new home at 300000  new home at 300000
+         6  reprice L1 290000                       -                   price cut at 290000
+
+    line 10: ann, knock-on
+      line  event                                   log                  indexed
+         2  save s1 ann 200000-320000 Oakfield      -                    -
+         3  save s2 ann 280000- Oakfield            -                    -
+         5  list L1 300000 14 Elm Street, Oakfield  new home at 300000   new home at 300000
+         6  reprice L1 290000                       -                    price cut at 290000
+         9  reprice L1 310000                       -                    -
+        10  reprice L1 295000                       price cut at 295000  -
+
+    cause     findings  people
+    knock-on         1       1
+    unsent           1       1
+
+               log  indexed  missing  extra
+    new home     1        1        0      0
+    price cut    2        2        1      1
+    relisting    1        1        0      0
+    The log differs on 2 notices over 12 events.
+
+A **finding** is one person at one event, where the log's notices differ from the indexed matcher's.
+Its cause depends on what was **owed**: what the rules would send them there, had they been told
+just what the log says at earlier events. A logged notice tells its own price, about its event's
+home if there is one. The cause is the first that applies:
+
+| Cause | What happened |
+|-|-|
+| `duplicate` | More than one notice was logged. |
+| `knock-on` | The log has just what was owed, even if that's nothing. Look for an earlier finding for that person and home. |
+| `unsent` | A notice was owed, and none was logged. |
+| `misworded` | A notice was owed, but the logged one has another kind or price. |
+| `not news` | One was logged, but the event isn't a new home, a cut or a relisting at another price. |
+| `no search` | One was logged, but none of that person's searches fits. |
+| `already told` | One was logged, but they'd been told that price or a lower one. |
+
+The first 3 findings of each cause are shown, and `--show N` changes that. Each has the events that
+`compare` would show, or at a save or a drop just that event. In the totals, a notice is missing if
+only the log has it, and extra if only the indexed matcher does.
+
+If the log starts late, `--from N` audits and counts only the events from line N of the history on.
+People are taken to have been told what the indexed matcher sent before then. The log's lines for
+those events are checked and then ignored, and the report has `?` for them. An N above 1 is refused
+if no event is on that line or after it.
 
 ## Histories
 A history has one event on each line, oldest first. Blank lines and lines that begin with # are
@@ -121,6 +183,16 @@ Of a comparison:
   the events so far of that home and of that person's searches in its area. The reason that's chosen
   for it is true of the indexed matcher, and so is the price that the reason quotes.
 
+Of an audit, given the notices that were logged at each event and the event that it starts at:
+- There's one finding for each person at each audited event where the log differs from the rules
+  above, and no other. So a log with just the indexed matcher's notices has none.
+- Each finding has the first cause that applies, and they're in order of event and then of person.
+- A knock-on follows an earlier finding for the same person and home.
+- The agreed, missing and extra notices of the audited events are each counted once, under their
+  kind.
+- Once it has audited a log, its exit code is 1 if there's a finding, and 0 if there's none.
+- It never runs the older matcher.
+
 `notices` is also proved to ask only the matcher that was chosen.
 
 ## What's only tested
@@ -133,16 +205,25 @@ Of a comparison:
 - Everything that's printed: the lines of `notices`, a report's words, its older and indexed
   columns, and the table of totals.
 - That a report explains the earliest differences, and each of them once.
+- Reading a log, and which event `--from` starts at. So it's only tested that what `notices` prints
+  passes its history's audit. It may not if a name has control characters or direction marks, which
+  are printed as U+FFFD.
+- Which findings an audit shows, the events beside them, and the counts in its table of causes.
 - The invented histories, and that a trial takes each seed in turn and adds up their totals.
 
-Both matchers are tested against a separate, slow model of the rules, and the report against
-another. The events in a report are tested to bring about the same difference on their own.
+Both matchers are tested against a separate, slow model of the rules, and a comparison's report
+and an audit's against two more. The events in a comparison's report are tested to bring about the
+same difference on their own.
 
 ## Size
 On 200,000 invented events with 20,000 people in 500 areas, `notices` took 2 s and 130 MB, and
 25 s with `--older`. On ten times as many of each, the indexed matcher took 22 s and 1.2 GB. A
 history is held in memory, and a comparison takes about as long as the older matcher does.
 
+An audit of those 200,000 events and their 564,000 notices took 2 s and 320 MB, and ten times as
+many took 24 s and 3.1 GB. With the 200,000 events crowded into 3 areas, it took 6 to 9 s.
+
 ## The code
 older/ is the Go module, which src/older.go and src/addresses.go connect to the command. For the
 replacement, start at src/matcher.stet. src/rules.stet has the rules that it's proved to follow.
+src/audit.stet and src/audit_rules.stet are the same pair for an audit.

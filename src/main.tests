@@ -2,6 +2,7 @@
 import server/scenarios { CommandResult, run_command }
 
 const elm_street: Str = embed "../examples/elm-street.txt"
+const elm_street_sent: Str = embed "../examples/elm-street-sent.txt"
 
 fn with_tool(scene: fn()) {
   scenarios.run(main, autostart: false, files: [("elm", elm_street)], scene)
@@ -645,5 +646,13 @@ test "the log's lines are checked, even before --from" with scenarios {
   with_tool(() => {
     expect run_audit(elm_street, "line 1: ann, new home at 5", "--from {from}")
       == refusal("log line 1: the history has no event on line 1")
+  })
+}
+
+test "the example log has the findings that README.md shows" with scenarios {
+  with_tool(() => {
+    report = run_audit(elm_street, elm_street_sent).stdout
+    expect report.lines().filter(line => line.starts_with("line ")).map(line => copy line)
+      == ["line 6: ann, unsent", "line 10: ann, knock-on"]
   })
 }
