@@ -15,6 +15,7 @@ type Slip =
   | repeat(notice: u8)
   | reword(notice: u8, kind: u8, price: Amount)
   | announce(event: u8, person: Person)
+  | announce_withdrawals(person: Person, price: Amount)
   | make_up(event: u8, person: Person, kind: u8, price: Amount)
 
 type Site { model: Model, indexed: List<Sent>, log: List<Sent>, from: Int }
@@ -41,6 +42,11 @@ fn Site.slip(edit self, slip: Slip) {
     :announce(event, person) => if not @model.news_on.is_empty() {
       news = @model.news_on.entry_list()[event % @model.news_on.size]
       @log.push(Sent { line: news.key, person, kind: news.value.kind, price: news.value.price })
+    }
+    :announce_withdrawals(person, price) => for at, line in @model.lines {
+      if line.starts_with("withdraw") {
+        @log.push(Sent { line: at + 1, person, kind: "price cut", price })
+      }
     }
     :make_up(event, person, kind, price) =>
       @log.push(Sent { line: event % events + 1, person, kind: kinds[kind % 3], price })
@@ -124,7 +130,7 @@ fn squeezed(text: Str) -> Text { text.words().list().join(" ") }
 
 test "an audit has the model's findings, events and causes" (
   first: [Want; 3],
-  rounds: [[Move; 6]],
+  rounds: [[Move; 16]],
   slips: [[Slip; 4]],
   late: u8?,
   show: Amount?,
