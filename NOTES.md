@@ -1,9 +1,10 @@
 # Notes
 
 ## Open question
-- Do rule 11's control characters include direction marks, such as U+200E, and the separators U+2028
-  and U+2029? They're taken to, because `notices` prints each of them as U+FFFD too. An audit could
-  only pass such a line by taking two different names for one person.
+- Should a rise into my range reach me if I've already been told that price or a lower one? Say Ann
+  wants 280000-320000 and hears of a home at 300000, which is cut to 250000 and then put up to
+  310000. The ticket for price rises makes no exception for her, but it doesn't lift rule 3 either.
+  Rule 3 is kept, so she hears nothing. She would hear of a rise to 290000.
 
 ## Rules that must always hold
 1. I get at most one notice per change, however many of my searches match.
@@ -20,12 +21,21 @@
    cause.
 10. A knock-on always follows an earlier finding for the same person and home.
 11. What `notices` prints passes its history's audit, unless a name has control characters.
+    Those include direction marks, U+2028 and U+2029.
+12. A rise that enters none of my ranges sends me nothing.
+13. With no fault planted, the two matchers agree.
 
 ## Other rules
 - A relisting at the same price is news to nobody, even to someone who never heard of the home.
 - A withdrawn listing's price is the same price until the home has a new one. It has a new one when
   one of its listings changes price, or it's listed at another price.
-- A rise in a listing's price is never news, even into someone's range.
+- A rise is news to those whose range it enters: it takes a listing from below the bottom of that
+  range to inside it. It's judged against that listing's own previous price.
+- Each search is judged alone, so a rise that enters one of my ranges is news to me even if the home
+  already fitted another.
+- A rise's notice follows rule 3 like any other, and its price counts as told.
+- In an audit, a notice at a rise that enters none of that person's ranges is `not news`, and never
+  `no search`.
 - A relisting at another price is judged like a cut: it's news to those who were never told about
   the home, and to those who were only told higher prices.
 - A cut is a price below that listing's own previous price. It's news to someone who was never told.
