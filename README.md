@@ -30,10 +30,11 @@ older one:
          9  reprice L1 310000                       -          -
         10  reprice L1 295000                       price cut  -
 
-               older  indexed  missing  extra
-    new home       1        1        0      0
-    price cut      3        2        1      0
-    relisting      1        1        0      0
+                older  indexed  missing  extra
+    new home        1        1        0      0
+    price cut       3        2        1      0
+    relisting       1        1        0      0
+    price rise      0        0        0      0
     The matchers differ on 1 notice over 12 events.
 
 The events are the home's, and that person's searches in its area. Beside each is what the matchers
@@ -79,10 +80,11 @@ This site skipped Ann's cut to 290000, and later told her of a cut to 295000:
     knock-on         1       1
     unsent           1       1
 
-               log  indexed  missing  extra
-    new home     1        1        0      0
-    price cut    2        2        1      1
-    relisting    1        1        0      0
+                log  indexed  missing  extra
+    new home      1        1        0      0
+    price cut     2        2        1      1
+    relisting     1        1        0      0
+    price rise    0        0        0      0
     The log differs on 2 notices over 12 events.
 
 A **finding** is one person at one event, where the log's notices differ from the indexed matcher's.

@@ -5,7 +5,7 @@ import ./model { Amount, Model, Move, Person, Want }
 import ./site_log
 import ./timeline
 
-const kinds: List<Text> = ["new home", "price cut", "relisting"]
+const kinds: List<Text> = ["new home", "price cut", "relisting", "price rise"]
 
 data Sent { line: Int, person: Person, kind: Text, price: Int }
 
@@ -37,7 +37,7 @@ fn Site.slip(edit self, slip: Slip) {
     :skip(notice) => if notices > 0 { @log.swap_remove(notice % notices) }
     :repeat(notice) => if notices > 0 { @log.push(@log[notice % notices]) }
     :reword(notice, kind, price) => if notices > 0 {
-      @log[notice % notices] = Sent { ..@log[notice % notices], kind: kinds[kind % 3], price }
+      @log[notice % notices] = Sent { ..@log[notice % notices], kind: kinds[kind % 4], price }
     }
     :announce(event, person) => if not @model.news_on.is_empty() {
       news = @model.news_on.entry_list()[event % @model.news_on.size]
@@ -49,7 +49,7 @@ fn Site.slip(edit self, slip: Slip) {
       }
     }
     :make_up(event, person, kind, price) =>
-      @log.push(Sent { line: event % events + 1, person, kind: kinds[kind % 3], price })
+      @log.push(Sent { line: event % events + 1, person, kind: kinds[kind % 4], price })
   }
 }
 

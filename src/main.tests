@@ -57,10 +57,11 @@ test "an invented history can be piped to either matcher" with scenarios {
 
 test "the matchers agree on the example, and on an empty history" with scenarios {
   expected = """
-               older  indexed  missing  extra
-    new home       1        1        0      0
-    price cut      2        2        0      0
-    relisting      1        1        0      0
+                older  indexed  missing  extra
+    new home        1        1        0      0
+    price cut       2        2        0      0
+    relisting       1        1        0      0
+    price rise      0        0        0      0
     The matchers agree over 12 events.
 
     """
@@ -72,10 +73,11 @@ test "the matchers agree on the example, and on an empty history" with scenarios
 
 test "differences are counted, and give exit code 1" with scenarios {
   expected = """
-               older  indexed  missing  extra
-    new home       3        1        2      0
-    price cut      2        2        0      0
-    relisting      0        1        0      1
+                older  indexed  missing  extra
+    new home        3        1        2      0
+    price cut       2        2        0      0
+    relisting       0        1        0      1
+    price rise      0        0        0      0
     The matchers differ on 3 notices over 12 events.
 
     """
@@ -97,10 +99,11 @@ test "a missing notice is explained" with scenarios {
          9  reprice L1 310000                       -          -
         10  reprice L1 295000                       price cut  -
 
-               older  indexed  missing  extra
-    new home       1        1        0      0
-    price cut      3        2        1      0
-    relisting      1        1        0      0
+                older  indexed  missing  extra
+    new home        1        1        0      0
+    price cut       3        2        1      0
+    relisting       1        1        0      0
+    price rise      0        0        0      0
     The matchers differ on 1 notice over 12 events.
 
     """
@@ -143,13 +146,13 @@ test "a trial's report names the command that gives its history" with scenarios 
 
 // Returns the numbers in a report's table of totals, row by row.
 fn totals(report: Str) -> List<Int> {
-  report.words().filter_map(word => word.to_int()).first_items(12)
+  report.words().filter_map(word => word.to_int()).first_items(16)
 }
 
 test "a trial's totals are those of each seed's history, added up" with scenarios {
   fault = each(Fault.all)
   with_tool(() => {
-    var sums = List.filled(12, 0)
+    var sums = List.filled(16, 0)
     for seed in 4..7 {
       invented = run_command("invent --seed {seed} --events 100").stdout
       alone = run_command("compare - --fault {fault.name} --show 0", input: invented)
@@ -282,10 +285,11 @@ test "a log that agrees gets just the totals" with scenarios {
   log = "# Sent in May\r\nline 4: bo, price cut at 290000\r\n\r\n"
     + "  line  4:\tann, price cut at 290000\r\nline 3: ann, new home at 300000"
   expected = """
-               log  indexed  missing  extra
-    new home     1        1        0      0
-    price cut    2        2        0      0
-    relisting    0        0        0      0
+                log  indexed  missing  extra
+    new home      1        1        0      0
+    price cut     2        2        0      0
+    relisting     0        0        0      0
+    price rise    0        0        0      0
     The log agrees over 6 events.
 
     """
@@ -325,10 +329,11 @@ test "an audit counts findings and people, with commas" with scenarios {
     not news      1,000   1,000
     no search         1       1
 
-                 log  indexed  missing  extra
-    new home   1,001        1    1,001      1
-    price cut      0        2        0      2
-    relisting      0        0        0      0
+                  log  indexed  missing  extra
+    new home    1,001        1    1,001      1
+    price cut       0        2        0      2
+    relisting       0        0        0      0
+    price rise      0        0        0      0
     The log differs on 1,004 notices over 6 events.
     For more findings, raise --show.
 
@@ -398,10 +403,11 @@ test "a skipped cut is unsent, and the later one only a knock-on" with scenarios
     knock-on         1       1
     unsent           1       1
 
-               log  indexed  missing  extra
-    new home     1        1        0      0
-    price cut    2        2        1      1
-    relisting    0        0        0      0
+                log  indexed  missing  extra
+    new home      1        1        0      0
+    price cut     2        2        1      1
+    relisting     0        0        0      0
+    price rise    0        0        0      0
     The log differs on 2 notices over 6 events.
 
     """
@@ -469,10 +475,11 @@ test "each finding is shown with its home's events, or with just its save or dro
     not news          2       2
     no search         1       1
 
-               log  indexed  missing  extra
-    new home     4        1        3      0
-    price cut    0        0        0      0
-    relisting    3        2        2      1
+                log  indexed  missing  extra
+    new home      4        1        3      0
+    price cut     0        0        0      0
+    relisting     3        2        2      1
+    price rise    0        0        0      0
     The log differs on 6 notices over 8 events.
 
     """
@@ -519,10 +526,11 @@ test "a wrong price can silence the next cut" with scenarios {
     knock-on          1       1
     misworded         1       1
 
-               log  indexed  missing  extra
-    new home     1        1        1      1
-    price cut    2        2        1      1
-    relisting    0        0        0      0
+                log  indexed  missing  extra
+    new home      1        1        1      1
+    price cut     2        2        1      1
+    relisting     0        0        0      0
+    price rise    0        0        0      0
     The log differs on 4 notices over 4 events.
 
     """
@@ -560,10 +568,11 @@ test "--show counts each cause separately" with scenarios {
     unsent            3       2
     no search         1       1
 
-               log  indexed  missing  extra
-    new home     2        4        1      3
-    price cut    0        0        0      0
-    relisting    0        0        0      0
+                log  indexed  missing  extra
+    new home      2        4        1      3
+    price cut     0        0        0      0
+    relisting     0        0        0      0
+    price rise    0        0        0      0
     The log differs on 4 notices over 5 events.
     For more findings, raise --show.
 
@@ -575,9 +584,11 @@ test "--show counts each cause separately" with scenarios {
 
 test "a cell's notices go by price and then by kind, and names are safe to print" with scenarios {
   log = [
-    "relisting at 10", "price cut at 10", "new home at 11", "new home at 10", "relisting at 9",
+    "price rise at 10", "relisting at 10", "price cut at 10", "new home at 11", "new home at 10",
+    "relisting at 9",
   ].map(notice => "line 1: a\u{1b}, {notice}\n")
-  cell = "relisting at 9, new home at 10, price cut at 10, relisting at 10, new home at 11"
+  cell = "relisting at 9, new home at 10, price cut at 10, relisting at 10, price rise at 10, "
+    + "new home at 11"
   with_tool(() => {
     lines = run_audit("save s bo 0- Oak", log.join("")).stdout.lines().map(line => copy line)
     expect lines[0] == "line 1: a\u{fffd}, duplicate"
@@ -614,10 +625,11 @@ test "a log can start late" with scenarios {
     cause         findings  people
     already told         1       1
 
-               log  indexed  missing  extra
-    new home     0        0        0      0
-    price cut    1        0        1      0
-    relisting    0        0        0      0
+                log  indexed  missing  extra
+    new home      0        0        0      0
+    price cut     1        0        1      0
+    relisting     0        0        0      0
+    price rise    0        0        0      0
     The log differs on 1 notice over 2 events.
 
     """

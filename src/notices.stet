@@ -5,6 +5,7 @@ pub table Kind | label: Str {
   new_home     | "new home"
   price_cut    | "price cut"
   relisting    | "relisting"
+  price_rise   | "price rise"
 }
 
 // What one person is told about one change.

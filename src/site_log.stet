@@ -45,5 +45,5 @@ fn parse_line(line: [u8]) -> (Int, Notice)? {
 
 fn parse_kind(label: Str) -> Kind {
   Kind.all.first_where(kind => kind.label == label)
-    else fail Malformed { problem: "{label} isn't new home, price cut or relisting" }
+    else fail Malformed { problem: "{label} isn't new home, price cut, relisting or price rise" }
 }

@@ -66,7 +66,7 @@ test "a line of the wrong shape is refused" {
 
 test "a bad kind or price is refused, and so is text that a history couldn't have" {
   expect problem_in("line 4: ann, bargain at 5")
-    == "1: bargain isn't new home, price cut or relisting"
+    == "1: bargain isn't new home, price cut, relisting or price rise"
   expect problem_in("\n# May\rline 4: ann, price cut at 5")
     == "2: text follows a carriage return: end each line with a line feed"
   expect problem_in(concat(["\n# ", [0xff]])) == "2: this isn't UTF-8 text"
