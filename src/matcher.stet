@@ -47,7 +47,7 @@ spec fn Matcher.should_hear(self, person: Text, action: Action) -> Bool {
 }
 
 spec fn Matcher.would_care(self, person: Text, home: Home, price: Price) -> Bool {
-  @index.wants(person, home.area, price)
+  @index.wants(person, home.area, price, 0)
     and if @told(person, home.key) is some(lowest) { price < lowest } else { true }
 }
 

@@ -36,15 +36,26 @@ pub fn PriceOrder.remove(edit self, price: Price, search: Search) {
   if searches.is_empty() { _ = @by_price.remove(price) }
 }
 
-// Returns the owner of each search whose price is in the range, with both ends included.
-pub fn PriceOrder.owners(self, from: Price, to: Price) -> List<Text> {
+// The lowest that each end of a search's range may be.
+pub data Floor { low: Price, high: Price }
+
+pub fn Floor.admits(self, search: Search) -> Bool { search.low >= @low and search.high >= @high }
+
+// Returns the owner of each search that the floor admits, and whose price is in the range, with
+// both ends included.
+pub fn PriceOrder.owners(self, from: Price, to: Price, floor: Floor) -> List<Text> {
   claim every price: Price, search: Search {
-    if from <= price <= to and @holds(price, search) { result.has(search.person) }
+    if from <= price <= to and @holds(price, search) and floor.admits(search) {
+      result.has(search.person)
+    }
   }
 
   claim every person in result {
     any price: Price, search: Search {
-      from <= price <= to and @holds(price, search) and search.person == person
+      from <= price <= to
+        and @holds(price, search)
+        and floor.admits(search)
+        and search.person == person
     }
   }
 
@@ -55,19 +66,43 @@ pub fn PriceOrder.owners(self, from: Price, to: Price) -> List<Text> {
     }
 
     invariant every price: Price, search: Search {
-      if from <= price <= to and @holds(price, search) {
+      if from <= price <= to and @holds(price, search) and floor.admits(search) {
         people.has(search.person) or any rest in _rest.entries() { rest.key == price }
       }
     }
 
     invariant every person in people {
       any price: Price, search: Search {
-        from <= price <= to and @holds(price, search) and search.person == person
+        from <= price <= to
+          and @holds(price, search)
+          and floor.admits(search)
+          and search.person == person
       }
     }
 
-    people.append(entry.value.map(search => copy search.person))
+    people.append(entry.value.filter_map(search => if floor.admits(search) {
+      copy search.person
+    } else {
+      none
+    }))
   }
 
   people
+}
+
+// True if one range of prices has no more searches than another range has in `other`. It only
+// counts as far as the smaller number.
+pub fn PriceOrder.has_no_more(
+  self,
+  range: (Price, Price),
+  other: PriceOrder,
+  other_range: (Price, Price),
+) -> Bool {
+  var others = other.by_price.iter().at_least(other_range.0).at_most(other_range.1), lead = 0
+  for entry in @by_price.iter().at_least(range.0).at_most(range.1) {
+    lead += entry.value.size
+    while lead > 0 { lead -= (others.next() else return false).value.size }
+  }
+
+  true
 }

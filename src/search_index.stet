@@ -4,7 +4,7 @@
 // width where it starts in one band and ends in the next. A price then fits just the searches that
 // start in its band and not above it, and those that end in its band and not below it.
 import ./history { Price }
-import ./price_order { PriceOrder }
+import ./price_order { Floor, PriceOrder }
 import ./timeline { Search }
 
 type Width = Int where it >= 1
@@ -26,8 +26,8 @@ pub type Index { shelves: Map<Shelf, PriceOrder> = Map(), widths: Set<Width> = S
     if @holds(search) { @widths.has(width_for(search)) }
   }
 
-pub spec fn fits(search: Search, area: Str, price: Price) -> Bool {
-  search.area == area and search.low <= price <= search.high
+pub spec fn fits(search: Search, area: Str, price: Price, min_low: Price) -> Bool {
+  search.area == area and min_low <= search.low <= price <= search.high
 }
 
 spec fn Index.is_shelved(self, shelf: Shelf, price: Price, search: Search) -> Bool {
@@ -68,53 +68,63 @@ pub fn Index.remove(edit self, search: Search) {
   if edit @shelves.get(shelf_for(search, :top)) is some(shelf) { shelf.remove(search.high, search) }
 }
 
-// True if the home fits one of this person's searches.
-pub spec fn Index.wants(self, person: Text, area: Str, price: Price) -> Bool {
+// True if the home fits one of this person's searches that start at `min_low` or above.
+pub spec fn Index.wants(self, person: Text, area: Str, price: Price, min_low: Price) -> Bool {
   any search: Search {
-    @holds(search) and search.person == person and fits(search, area, price)
+    @holds(search) and search.person == person and fits(search, area, price, min_low)
   }
 }
 
-// Returns the owner of each search that fits, so a person can be there more than once.
-pub fn Index.hunters(self, area: Str, price: Price) -> List<Text> {
+// Returns the owner of each search that fits and starts at `min_low` or above, so a person can be
+// there more than once.
+pub fn Index.hunters(self, area: Str, price: Price, min_low: Price = 0) -> List<Text> {
   claim every search: Search {
-    if @holds(search) and fits(search, area, price) { result.has(search.person) }
+    if @holds(search) and fits(search, area, price, min_low) { result.has(search.person) }
   }
 
-  claim every person in result { @wants(person, area, price) }
+  claim every person in result { @wants(person, area, price, min_low) }
 
   var people = List<Text>()
   for width in @widths {
     invariant every search: Search {
-      if @holds(search) and fits(search, area, price) and not _rest.has(width_for(search)) {
+      if @holds(search)
+          and fits(search, area, price, min_low)
+          and not _rest.has(width_for(search)) {
         people.has(search.person)
       }
     }
 
-    people.append(@hunters_at(width, area, price))
+    people.append(@hunters_at(width, area, price, min_low))
   }
 
   people
 }
 
-fn Index.hunters_at(self, width: Width, area: Str, price: Price) -> List<Text> {
+fn Index.hunters_at(self, width: Width, area: Str, price: Price, min_low: Price) -> List<Text> {
   claim every search: Search {
-    if @holds(search) and width_for(search) == width and fits(search, area, price) {
+    if @holds(search) and width_for(search) == width and fits(search, area, price, min_low) {
       result.has(search.person)
     }
   }
 
-  claim every person in result { @wants(person, area, price) }
+  claim every person in result { @wants(person, area, price, min_low) }
 
   band_start = price / width * width
   band_end = band_start + (width - 1)
-  @owners(Shelf { area, width, end: :bottom }, band_start, price)
-    + @owners(Shelf { area, width, end: :top }, price, band_end)
-}
+  floor = Floor { low: min_low, high: price }
+  bottoms = @shelves.get(Shelf { area, width, end: :bottom }) else return []
+  if min_low >= band_start { return bottoms.owners(min_low, price, floor) }
 
-fn Index.owners(self, shelf: Shelf, from: Price, to: Price) -> List<Text> {
-  searches = @shelves.get(shelf) else return []
-  searches.owners(from, to)
+  // The searches that start in the band before can be found by either end. If only some of them
+  // start high enough, either shelf can have many that aren't wanted, so the shorter run is read.
+  tops = @shelves.get(Shelf { area, width, end: :top })
+    else return bottoms.owners(band_start, price, floor)
+  if min_low > band_start - width
+      and bottoms.has_no_more((min_low, band_start - 1), tops, (price, band_end)) {
+    return bottoms.owners(min_low, price, floor)
+  }
+
+  bottoms.owners(band_start, price, floor) + tops.owners(price, band_end, floor)
 }
 
 spec fn has_end(search: Search, end: End, price: Price) -> Bool {

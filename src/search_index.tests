@@ -17,6 +17,23 @@ test "every small range is found at just the prices inside it" {
   }
 }
 
+test "ranges that start too low are left out" {
+  var index = Index.new(), searches = List<Search>()
+  for low in 0..20 {
+    for high in low..40 { searches.push(search("{low}-{high}", "oak", low, high)) }
+  }
+
+  for saved in searches { index.add(saved) }
+
+  for price in 0..45 {
+    for min_low in 0..=price {
+      expected = searches.filter(saved => min_low <= saved.low <= price <= saved.high)
+      expect index.hunters("oak", price, min_low).sorted()
+        == expected.map(saved => saved.person).sorted()
+    }
+  }
+}
+
 test "ranges reach the highest price" {
   top = Int.max_value()
   var index = Index.new()
@@ -26,6 +43,8 @@ test "ranges reach the highest price" {
   expect index.hunters("oak", 0) == ["all"]
   expect index.hunters("oak", top - 1).sorted() == ["all", "upper"]
   expect index.hunters("oak", top).sorted() == ["all", "top", "upper"]
+  expect index.hunters("oak", top, min_low: 1).sorted() == ["top", "upper"]
+  expect index.hunters("oak", top, min_low: top) == ["top"]
 }
 
 test "a search that's removed leaves its twin" {
