@@ -168,7 +168,11 @@ fn Told.record(edit self, action: Action, logged: [Notice]) {
 
 fn Told.owed(self, person: Text, change: Change, hunters: Set<Text>) -> Owed {
   :offer(offer) = change else return :not_news
-  if not hunters.has(person) { return :no_search }
+  if not hunters.has(person) {
+    // A rise is only news to those whose range it enters.
+    return if offer.kind == :price_rise { :not_news } else { :no_search }
+  }
+
   if not news.beats(offer.price, @lowest.get(offer.home.key)?.get(person)) { return :already_told }
   :notice(Notice { person, kind: offer.kind, price: offer.price })
 }

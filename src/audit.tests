@@ -64,6 +64,22 @@ test "a notice that wasn't owed gets the first reason why not" {
     == ["4: ann, already told", "6: ann, no search"]
 }
 
+test "a rise into range is owed only below the lowest price that the log has told" {
+  lines = ["save a ann 5- Oak", listed, "reprice L 4", "reprice L 9"]
+  rise = "4: ann, price rise at 9"
+  expect found(lines, [heard, rise]) == ["4: ann, already told"]
+  expect found(lines, [rise]) == ["2: ann, unsent", "4: ann, knock-on"]
+}
+
+test "a rise can be logged at any event" {
+  lines = [ann, listed, "reprice L 8", "withdraw L", "drop a"]
+  rise = "ann, price rise at 9"
+  expect found(lines, ["1: {rise}", "2: {rise}", "3: {rise}", "4: {rise}", "5: {rise}"]) == [
+    "1: ann, not news", "2: ann, misworded", "3: ann, misworded", "4: ann, not news",
+    "5: ann, not news",
+  ]
+}
+
 test "an event's findings are in order of person" {
   lines = ["save c cy - Oak", ann, listed]
   expect found(lines, ["3: bo, new home at 9", "3: Zed, new home at 9"])

@@ -79,6 +79,7 @@ fn Site.cause(self, line: Int, person: Person) -> Text? {
   if logged.is_empty() { return "unsent" }
   if not @owed(line, person).is_empty() { return "misworded" }
   news = @model.news_on.get(line) else return "not news"
+  if news.kind == "price rise" and not news.wanted_by.has(person) { return "not news" }
   if news.wanted_by.has(person) { "already told" } else { "no search" }
 }
 

@@ -46,14 +46,17 @@ pub spec fn Site.has_told(self, end: Int, person: Text, home_key: Text, price: P
     })
 }
 
-pub spec fn Site.is_news(self, at: Int) -> Bool {
-  @actions.get(at) is some(action) and rules.news_kind(@actions[..at], action) is not none
+pub spec fn Site.is_news(self, at: Int, person: Text) -> Bool {
+  action = @actions.get(at) else return false
+  if action is :repriced(home, from, to) and to > from {
+    return rules.enters(@actions[..at], person, home, from, to)
+  }
+
+  rules.news_kind(@actions[..at], action) is not none
 }
 
 pub spec fn Site.is_wanted(self, at: Int, person: Text) -> Bool {
-  @actions.get(at) is some(action)
-    and action is :listed(home, price) | :repriced(home, _, price)
-    and rules.wants(@actions[..at], person, home, price)
+  @actions.get(at) is some(action) and rules.reaches(@actions[..at], action, person)
 }
 
 pub spec fn Site.owed(self, at: Int, person: Text) -> Notice? {
@@ -73,7 +76,7 @@ pub spec fn Site.cause(self, at: Int, person: Text) -> Cause {
   if @logged(at, person).first() == @owed(at, person) { return :knock_on }
   if @logged(at, person).is_empty() { return :unsent }
   if @owed(at, person) is not none { return :misworded }
-  if not @is_news(at) { return :not_news }
+  if not @is_news(at, person) { return :not_news }
   if not @is_wanted(at, person) { return :no_search }
   :already_told
 }

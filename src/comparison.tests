@@ -47,6 +47,28 @@ test "each planted fault gives its own differences on the example" {
   expect differences(lines, :strict) == ["6 extra bo, price cut at 290000"]
 }
 
+test "each planted fault keeps its meaning at a rise" {
+  lines = history.parse("""
+    save a ann 5-9 Oak
+    save b ann 6- Oak
+    save c bo 5-7 Oak
+    list L 4 1 Elm, Oak
+    save d ann - Oak
+    reprice L 7
+    drop d
+    reprice L 4
+    reprice L 7
+    reprice L 4
+    reprice L 5
+    """)
+  expect differences(lines, none) == []
+  expect differences(lines, :eager) == []
+  expect differences(lines, :duplicates) == ["6 missing ann, price rise at 7"]
+  expect differences(lines, :strict) == ["6 extra bo, price rise at 7"]
+  expect differences(lines, :once)
+    == ["11 extra ann, price rise at 5", "11 extra bo, price rise at 5"]
+}
+
 test "an invented history brings out every planted fault" {
   lines = invent.history(each(1..4), World { events: 300, people: 12, areas: 3 })
   expect differences(lines, each(Fault.all)) != []

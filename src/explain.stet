@@ -18,11 +18,12 @@ type Difference { side: Side, notice: Notice, at: Size, events: List<Size> }
 // What the indexed matcher did for one person at one event, and why.
 type Reason =
   | same_price
-  | not_a_cut
+  | unchanged
   | no_price
   | sent(kind: Kind, lowest_told: Price?)
   | already_told(Price)
   | no_search
+  | not_entered
 
 // Returns a paragraph for each of the first `limit` differences.
 pub fn paragraphs(outcomes: [Outcome], limit: Size) -> List<Text> {
@@ -113,7 +114,7 @@ fn reason_for(difference: Difference, outcomes: [Outcome]) -> Reason {
   offer = match outcome.change {
     :offer(offer) => offer
     :same_price => return :same_price
-    :not_a_cut => return :not_a_cut
+    :unchanged => return :unchanged
     :no_price => return :no_price
   }
 
@@ -123,7 +124,7 @@ fn reason_for(difference: Difference, outcomes: [Outcome]) -> Reason {
     return :already_told(lowest)
   }
 
-  :no_search
+  if offer.kind == :price_rise { :not_entered } else { :no_search }
 }
 
 // The lowest price that the indexed matcher had told this person for the home.
@@ -159,7 +160,7 @@ fn lowest_told_before(difference: Difference, outcomes: [Outcome]) -> Price? {
 fn Reason.words(self, person: Str) -> Text {
   match self {
     :same_price => "told nobody, since the home was relisted at the same price"
-    :not_a_cut => "told nobody, since the price didn't go down"
+    :unchanged => "told nobody, since the price didn't change"
     :no_price => "told nobody, since no home was offered"
     :sent(kind, lowest_told) => {
       why = if lowest_told is some(lowest) { "it beats {lowest}" } else { "it's new to {person}" }
@@ -167,6 +168,7 @@ fn Reason.words(self, person: Str) -> Text {
     }
     :already_told(lowest) => "had already told {person} {lowest}"
     :no_search => "found no search of {person}'s that fits"
+    :not_entered => "found no search of {person}'s whose range the price rose into"
   }
 }
 
@@ -195,7 +197,7 @@ spec fn is_real(difference: Difference, outcomes: [Outcome]) -> Bool {
 spec fn is_true(reason: Reason, past: [Action], action: Action, person: Text) -> Bool {
   match reason {
     :same_price => describes(:same_price, past, action)
-    :not_a_cut => describes(:not_a_cut, past, action)
+    :unchanged => describes(:unchanged, past, action)
     :no_price => describes(:no_price, past, action)
     :sent(kind, lowest) => action is :listed(home, price) | :repriced(home, _, price)
       and rules.is_due(past, action, Notice { person, kind, price })
@@ -205,6 +207,9 @@ spec fn is_true(reason: Reason, past: [Action], action: Action, person: Text) ->
       and lowest <= price
     :no_search => action is :listed(home, price) | :repriced(home, _, price)
       and not rules.wants(past, person, home, price)
+    :not_entered => action is :repriced(home, from, to)
+      and to > from
+      and not rules.enters(past, person, home, from, to)
   }
 }
 

@@ -27,8 +27,9 @@ test "an extra notice is shown with the home's events and that person's searches
 }
 
 // Makes up a notice from the older matcher at one line of the example, and returns the reason.
+// The example gains a line 18, which repeats a price.
 fn reason_at(line: Int, person: Str) -> Text {
-  var outcomes = compared(history.parse(elm_street), none)
+  var outcomes = compared(history.parse("{elm_street}reprice L3 275000"), none)
   edit outcome = outcomes.first_where(each_one => each_one.step.line.number == line)
     else panic("the example has that line")
   outcome.split.missing.push(Notice { person, kind: :new_home, price: 1 })
@@ -39,7 +40,9 @@ test "each reason that the indexed matcher can have" {
   expect reason_at(5, "bo") == "found no search of bo's that fits."
   expect reason_at(17, "bo") == "found no search of bo's that fits."
   expect reason_at(10, "ann") == "had already told ann 290000."
-  expect reason_at(9, "ann") == "told nobody, since the price didn't go down."
+  expect reason_at(9, "ann") == "had already told ann 290000."
+  expect reason_at(9, "cy") == "found no search of cy's whose range the price rose into."
+  expect reason_at(18, "ann") == "told nobody, since the price didn't change."
   expect reason_at(14, "ann") == "told nobody, since the home was relisted at the same price."
   expect reason_at(each(2, 13, 16), "ann") == "told nobody, since no home was offered."
   expect reason_at(17, "ann")

@@ -668,3 +668,169 @@ test "the example log has the findings that README.md shows" with scenarios {
       == ["line 6: ann, unsent", "line 10: ann, knock-on"]
   })
 }
+
+test "a rise into a range is sent, and has its own row of totals" with scenarios {
+  text = """
+    save s1 ann 280000-320000 Oakfield
+    save s2 bo 200000-320000 Oakfield
+    list L1 250000 14 Elm St, Oakfield
+    reprice L1 290000
+    reprice L1 285000
+
+    """
+  sent = """
+    line 3: bo, new home at 250000
+    line 4: ann, price rise at 290000
+    line 5: ann, price cut at 285000
+
+    """
+  agreed = """
+                older  indexed  missing  extra
+    new home        1        1        0      0
+    price cut       1        1        0      0
+    relisting       0        0        0      0
+    price rise      1        1        0      0
+    The matchers agree over 5 events.
+
+    """
+  with_tool(() => {
+    expect run_command("notices -", input: text) == CommandResult { stdout: sent }
+    expect run_command("compare -", input: text) == CommandResult { stdout: agreed }
+  })
+}
+
+test "a rise reaches just the saved ranges that it enters, in its area" with scenarios {
+  text = """
+    list L1 250000 14 Elm St, Oakfield
+    save s1 ann 290000-320000 Oakfield
+    save s2 bo 250001-290000 Oakfield
+    save s3 cy 260000-289999 Oakfield
+    save s4 dee 290001- Oakfield
+    save s5 eli 250000-320000 Oakfield
+    save s6 fay 280000-320000 Millbrook
+    save s7 gus 280000-320000 Oakfield
+    save s8 hal -260000 Oakfield
+    drop s7
+    reprice L1 290000
+    reprice L1 290000
+    reprice L1 290001
+
+    """
+  expected = """
+    line 11: ann, price rise at 290000
+    line 11: bo, price rise at 290000
+    line 13: dee, price rise at 290001
+
+    """
+  command = each("notices -", "notices - --older")
+  with_tool(() => {
+    expect run_command(command, input: text) == CommandResult { stdout: expected }
+  })
+}
+
+test "a rise starts from its own listing's price" with scenarios {
+  text = """
+    list L1 250000 14 Elm St, Oakfield
+    list L2 300000 14 Elm Street, Oakfield
+    save s1 ann 280000-320000 Oakfield
+    reprice L2 310000
+    reprice L1 290000
+
+    """
+  expected = """
+    line 5: ann, price rise at 290000
+
+    """
+  command = each("notices -", "notices - --older")
+  with_tool(() => {
+    expect run_command(command, input: text) == CommandResult { stdout: expected }
+  })
+}
+
+test "a strict matcher leaves out a rise to a range's top" with scenarios {
+  text = """
+    save s1 ann 280000-320000 Oakfield
+    list L1 250000 14 Elm St, Oakfield
+    reprice L1 320000
+
+    """
+  expected = """
+    line 3: extra notice: ann, price rise at 320000
+      The indexed matcher sent one price rise notice, since a search fits and it's new to ann.
+      line  event                               older  indexed
+         1  save s1 ann 280000-320000 Oakfield  -      -
+         2  list L1 250000 14 Elm St, Oakfield  -      -
+         3  reprice L1 320000                   -      price rise
+
+                older  indexed  missing  extra
+    new home        0        0        0      0
+    price cut       0        0        0      0
+    relisting       0        0        0      0
+    price rise      0        1        0      1
+    The matchers differ on 1 notice over 3 events.
+
+    """
+  with_tool(() => {
+    expect run_command("compare - --fault strict", input: text)
+      == CommandResult { exit_code: 1, stdout: expected }
+  })
+}
+
+test "in an audit, a rise is only news to those whose range it enters" with scenarios {
+  text = """
+    save s1 ann 280000-320000 Oakfield
+    save s2 bo 280000- Oakfield
+    save s3 cy 280000-300000 Oakfield
+    list L1 250000 14 Elm St, Oakfield
+    save s4 dee 200000-320000 Oakfield
+    reprice L1 290000
+
+    """
+  log = """
+    line 6: bo, new home at 290000
+    line 6: cy, price rise at 290000
+    line 6: dee, price rise at 290000
+    line 6: eli, price rise at 290000
+
+    """
+  expected = """
+    line 6: ann, unsent
+      line  event                               log  indexed
+         1  save s1 ann 280000-320000 Oakfield  -    -
+         4  list L1 250000 14 Elm St, Oakfield  -    -
+         6  reprice L1 290000                   -    price rise at 290000
+
+    line 6: bo, misworded
+      line  event                               log                 indexed
+         2  save s2 bo 280000- Oakfield         -                   -
+         4  list L1 250000 14 Elm St, Oakfield  -                   -
+         6  reprice L1 290000                   new home at 290000  price rise at 290000
+
+    line 6: dee, not news
+      line  event                               log                   indexed
+         4  list L1 250000 14 Elm St, Oakfield  -                     -
+         5  save s4 dee 200000-320000 Oakfield  -                     -
+         6  reprice L1 290000                   price rise at 290000  -
+
+    line 6: eli, not news
+      line  event                               log                   indexed
+         4  list L1 250000 14 Elm St, Oakfield  -                     -
+         6  reprice L1 290000                   price rise at 290000  -
+
+    cause      findings  people
+    unsent            1       1
+    misworded         1       1
+    not news          2       2
+
+                log  indexed  missing  extra
+    new home      1        0        1      0
+    price cut     0        0        0      0
+    relisting     0        0        0      0
+    price rise    3        3        2      2
+    The log differs on 5 notices over 6 events.
+
+    """
+  with_tool(() => {
+    expect run_audit(text, log) == CommandResult { exit_code: 1, stdout: expected }
+  })
+}

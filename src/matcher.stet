@@ -40,14 +40,15 @@ spec fn Matcher.told(self, person: Text, home_key: Text) -> Price? {
 spec fn Matcher.should_hear(self, person: Text, action: Action) -> Bool {
   match action {
     :listed(home, price) =>
-      not rules.is_same_price(@past, home.key, price) and @would_care(person, home, price)
-    :repriced(home, from, to) => to < from and @would_care(person, home, to)
+      not rules.is_same_price(@past, home.key, price) and @would_care(person, home, price, 0)
+    :repriced(home, from, to) => (to < from and @would_care(person, home, to, 0))
+      or (to > from and @would_care(person, home, to, from + 1))
     :saved(_) | :dropped(_) | :withdrawn(_, _) => false
   }
 }
 
-spec fn Matcher.would_care(self, person: Text, home: Home, price: Price) -> Bool {
-  @index.wants(person, home.area, price, 0)
+spec fn Matcher.would_care(self, person: Text, home: Home, price: Price, min_low: Price) -> Bool {
+  @index.wants(person, home.area, price, min_low)
     and if @told(person, home.key) is some(lowest) { price < lowest } else { true }
 }
 
@@ -66,13 +67,18 @@ pub fn Matcher.classify(self, action: Action) -> Change {
   news.classify(action, @homes)
 }
 
-// Returns the people who have a search that fits, whatever they've been told.
+// Returns the people who have a search that the offer reaches, whatever they've been told.
 pub fn Matcher.hunters(self, offer: Offer) -> Set<Text> {
   claim every person: Text {
-    result.has(person) == rules.wants(@past, person, offer.home, offer.price)
+    result.has(person)
+      == if offer.min_low > 0 {
+        rules.enters(@past, person, offer.home, offer.min_low - 1, offer.price)
+      } else {
+        rules.wants(@past, person, offer.home, offer.price)
+      }
   }
 
-  Set.of(@index.hunters(offer.home.area, offer.price))
+  Set.of(@index.hunters(offer.home.area, offer.price, offer.min_low))
 }
 
 pub spec fn describes(change: Change, past: [Action], action: Action) -> Bool {
@@ -80,8 +86,9 @@ pub spec fn describes(change: Change, past: [Action], action: Action) -> Bool {
     :offer(offer) => action is :listed(home, price) | :repriced(home, _, price)
       and (offer.home, offer.price) == (home, price)
       and rules.news_kind(past, action) == offer.kind
+      and offer.min_low == if action is :repriced(_, from, to) and to > from { from + 1 } else { 0 }
     :same_price => action is :listed(home, price) and rules.is_same_price(past, home.key, price)
-    :not_a_cut => action is :repriced(_, from, to) and to >= from
+    :unchanged => action is :repriced(_, from, to) and to == from
     :no_price => action is :saved(_) | :dropped(_) | :withdrawn(_, _)
   }
 }
@@ -143,11 +150,11 @@ pub fn Matcher.apply(edit self, action: Action) -> List<Notice> {
   }
 
   :offer(offer) = change else return []
-  people = @index.hunters(offer.home.area, offer.price)
+  people = @index.hunters(offer.home.area, offer.price, offer.min_low)
 
   // The index and the rules agree on who wants the home.
   prove every person: Text {
-    people.has(person) == rules.wants(old @past, person, offer.home, offer.price)
+    people.has(person) == rules.reaches(old @past, action, person)
   }
 
   edit told = @lowest_told.get_or_insert(offer.home.key, Map())

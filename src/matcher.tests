@@ -130,8 +130,63 @@ test "a low price that a person wasn't told doesn't count against them" {
   ]) == ["2: ann, new home at 8", "5: ann, price cut at 7"]
 }
 
-test "a rise into range, or an unchanged price, isn't news" {
-  expect heard(["save a ann 5- Oak", "list L 4 1 Elm, Oak", "reprice L 6", "reprice L 6"]) == []
+test "a rise into range is news, and an unchanged price isn't" {
+  expect heard(["save a ann 5- Oak", "list L 4 1 Elm, Oak", "reprice L 6", "reprice L 6"])
+    == ["3: ann, price rise at 6"]
+  expect heard(["list L 6 1 Elm, Oak", "save a ann 5- Oak", "reprice L 6"]) == []
+}
+
+test "a rise that stays below a range, stays inside it, leaves it or jumps over it is silent" {
+  (from, to) = each((1, 4), (5, 9), (9, 10), (4, 10), (10, 11))
+  expect heard(["list L {from} 1 Elm, Oak", "save a ann 5-9 Oak", "reprice L {to}"]) == []
+}
+
+test "a rise can start at 0, and end at the highest price" {
+  top = Int.max_value()
+  expect heard([
+    "list L 0 1 Elm, Oak",
+    "save a ann - Oak",
+    "save b bo 1- Oak",
+    "save c cy {top}- Oak",
+    "reprice L {top - 1}",
+    "reprice L {top}",
+    "reprice L {top}",
+  ]) == ["5: bo, price rise at {top - 1}", "6: cy, price rise at {top}"]
+}
+
+test "a rise gives one notice for the ranges that it enters, even if it was inside another" {
+  expect heard([
+    "list L 4 1 Elm, Oak",
+    "save a ann - Oak",
+    "save b ann 5- Oak",
+    "save c ann 6-9 Oak",
+    "reprice L 6",
+  ]) == ["5: ann, price rise at 6"]
+}
+
+test "a rise has to beat the lowest price that each person was told" {
+  expect heard([
+    "save a ann 5-9 Oak",
+    "list L 7 1 Elm, Oak",
+    "reprice L 4",
+    "reprice L {each(7, 8)}",
+    "reprice L 4",
+    "reprice L 6",
+  ]) == ["2: ann, new home at 7", "6: ann, price rise at 6"]
+
+  expect heard(["save a ann -4 Oak", "save b ann 5- Oak", "list L 4 1 Elm, Oak", "reprice L 5"])
+    == ["3: ann, new home at 4"]
+}
+
+test "a rise's price counts as told, but only to those who heard it" {
+  expect heard([
+    "list L 4 1 Elm, Oak",
+    "save a ann 5- Oak",
+    "save b bo - Oak",
+    "reprice L 6",
+    "reprice L 9",
+    "reprice L 6",
+  ]) == ["4: ann, price rise at 6", "6: bo, price cut at 6"]
 }
 
 test "a dropped search is silent, and what it told is remembered" {

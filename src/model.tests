@@ -21,7 +21,8 @@ pub data Want { person: Person, area: Area, low: Amount, span: Amount? }
 // `ask` lists a house, or reprices it if that agent has it listed.
 pub type Move = want(Want) | drop_oldest | ask(House, Agent, Amount) | withdraw(House, Agent)
 
-// A change that's news, with those whose searches fit it and those of them who hear.
+// A change that's news, with those whose searches fit it and those of them who hear. A rise only
+// fits the ranges that it enters.
 pub data News { kind: Text, price: Int, wanted_by: List<Person> = [], heard_by: List<Person> = [] }
 
 pub data Model {
@@ -66,6 +67,7 @@ fn Model.ask(edit self, house: House, agent: Agent, price: Int) {
     @lines.push("reprice {id} {price}")
     if price == before { return }
     if price < before { @announce(house, "price_cut", price) }
+    if price > before { @announce(house, "price_rise", price, rose_from: before) }
   } else {
     @lines.push("list {id} {price} {if agent == :first { house.first } else { house.second }}")
     if @same_prices.get(house) is some(prices) and prices.has(price) { return }
@@ -75,11 +77,12 @@ fn Model.ask(edit self, house: House, agent: Agent, price: Int) {
   @same_prices[house] = Agent.all.filter_map(other => @listed.get((house, other)))
 }
 
-fn Model.announce(edit self, house: House, kind: Str, price: Int) {
+fn Model.announce(edit self, house: House, kind: Str, price: Int, rose_from: Int? = none) {
   var news = News { kind: kind.replace("_", " "), price }
   for person in Person.all {
     is_wanted = @wants.any(((_, want)) => {
       top = want.low + (want.span else price)
+      if rose_from is some(before) and before >= want.low { return false }
       want.person == person and want.area == house.area and want.low <= price <= top
     })
 

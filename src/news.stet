@@ -5,10 +5,12 @@ import ./history { Price }
 import ./notices { Kind, Notice, goes_to, is_one_each }
 import ./timeline { Action }
 
-// A change that's news to those who want the home and haven't been told as good a price.
-pub data Offer { home: Home, kind: Kind, price: Price }
+// A change that's news to those who want the home and haven't been told as good a price. Only
+// searches that start at `min_low` or above count, so a rise reaches just the ranges that it
+// enters.
+pub data Offer { home: Home, kind: Kind, price: Price, min_low: Price = 0 }
 
-pub type Change = offer(Offer) | same_price | not_a_cut | no_price
+pub type Change = offer(Offer) | same_price | unchanged | no_price
 
 // `homes` has each home that has ever been listed, by its key.
 pub fn classify(action: Action, homes: Map<Text, Asking>) -> Change {
@@ -19,8 +21,10 @@ pub fn classify(action: Action, homes: Map<Text, Asking>) -> Change {
     }
     :repriced(home, from, to) => if to < from {
       :offer(Offer { home, kind: :price_cut, price: to })
+    } else if to > from {
+      :offer(Offer { home, kind: :price_rise, price: to, min_low: from + 1 })
     } else {
-      :not_a_cut
+      :unchanged
     }
     :saved(_) | :dropped(_) | :withdrawn(_, _) => :no_price
   }

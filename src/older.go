@@ -9,6 +9,7 @@ var kinds = map[alerts.Kind]Kind{
 	alerts.NewHome:   KindNewHome,
 	alerts.PriceCut:  KindPriceCut,
 	alerts.Relisting: KindRelisting,
+	alerts.PriceRise: KindPriceRise,
 }
 
 var faults = map[Fault]alerts.Fault{

@@ -70,7 +70,13 @@ pub spec fn news_kind(past: [Action], action: Action) -> Kind? {
     } else {
       :new_home
     }
-    :repriced(_, from, to) => if to < from { :price_cut } else { none }
+    :repriced(_, from, to) => if to < from {
+      :price_cut
+    } else if to > from {
+      :price_rise
+    } else {
+      none
+    }
     :saved(_) | :dropped(_) | :withdrawn(_, _) => none
   }
 }
@@ -84,7 +90,26 @@ pub spec fn wants(past: [Action], person: Text, home: Home, price: Price) -> Boo
   }
 }
 
-// The lowest price of any news about the home that has fitted one of this person's searches.
+// True if the new price is inside one of this person's ranges, and the old one was below it.
+pub spec fn enters(past: [Action], person: Text, home: Home, from: Price, to: Price) -> Bool {
+  any search: Search {
+    is_saved(past, search)
+      and search.person == person
+      and search.area == home.area
+      and from < search.low <= to <= search.high
+  }
+}
+
+// True if this person has a search that the action's price fits. A rise has to enter its range.
+pub spec fn reaches(past: [Action], action: Action, person: Text) -> Bool {
+  match action {
+    :repriced(home, from, to) if to > from => enters(past, person, home, from, to)
+    :listed(home, price) | :repriced(home, _, price) => wants(past, person, home, price)
+    :saved(_) | :dropped(_) | :withdrawn(_, _) => false
+  }
+}
+
+// The lowest price of any news about the home that has reached one of this person's searches.
 // `news_is_due` shows that it's the lowest that they've been told.
 pub spec fn lowest_told(past: [Action], person: Text, home_key: Text) -> Price? {
   last = past.last() else return none
@@ -93,7 +118,7 @@ pub spec fn lowest_told(past: [Action], person: Text, home_key: Text) -> Price? 
   if last is :listed(home, price) | :repriced(home, _, price)
       and home.key == home_key
       and news_kind(earlier, last) is not none
-      and wants(earlier, person, home, price) {
+      and reaches(earlier, last, person) {
     min(price, lowest else price)
   } else {
     lowest
@@ -104,7 +129,7 @@ pub spec fn is_due(past: [Action], action: Action, notice: Notice) -> Bool {
   action is :listed(home, price) | :repriced(home, _, price)
     and notice.price == price
     and news_kind(past, action) == notice.kind
-    and wants(past, notice.person, home, price)
+    and reaches(past, action, notice.person)
     and if lowest_told(past, notice.person, home.key) is some(lowest) {
       price < lowest
     } else {
@@ -151,13 +176,13 @@ pub proof fn prices_only_fall(
   lowest_is_lowest(past, first.person, home_key)
 }
 
-// The harm of silence: someone whose search fits a piece of news hears it, unless they've already
-// been told as good a price for that home.
+// The harm of silence: someone whose search a piece of news reaches hears it, unless they've
+// already been told as good a price for that home.
 pub proof fn news_is_due(past: [Action], action: Action, home: Home, notice: Notice) {
   require action is :listed(offered, price) | :repriced(offered, _, price)
     and offered == home
     and price == notice.price
-  require news_kind(past, action) == notice.kind, wants(past, notice.person, home, notice.price)
+  require news_kind(past, action) == notice.kind, reaches(past, action, notice.person)
   claim is_due(past, action, notice) or any at: Int, earlier: Notice {
     was_told(past, at, home.key, earlier)
       and earlier.person == notice.person

@@ -22,6 +22,7 @@ const (
 	NewHome Kind = iota
 	PriceCut
 	Relisting
+	PriceRise
 )
 
 type Notice struct {
@@ -103,9 +104,9 @@ func (m *Matcher) List(id, rawAddress string, price int) ([]Notice, error) {
 	}
 	m.forgetWithdrawn(home)
 	if known {
-		return m.announce(home, Relisting, price), nil
+		return m.announce(home, Relisting, price, 0), nil
 	}
-	return m.announce(home, NewHome, price), nil
+	return m.announce(home, NewHome, price, 0), nil
 }
 
 func (m *Matcher) Reprice(id string, price int) ([]Notice, error) {
@@ -118,10 +119,13 @@ func (m *Matcher) Reprice(id string, price int) ([]Notice, error) {
 	if price != before {
 		m.forgetWithdrawn(repriced.home)
 	}
-	if price >= before {
-		return nil, nil
+	switch {
+	case price < before:
+		return m.announce(repriced.home, PriceCut, price, 0), nil
+	case price > before:
+		return m.announce(repriced.home, PriceRise, price, before+1), nil
 	}
-	return m.announce(repriced.home, PriceCut, price), nil
+	return nil, nil
 }
 
 func (m *Matcher) forgetWithdrawn(home address.Home) {
@@ -142,7 +146,8 @@ func (m *Matcher) Withdraw(id string) error {
 	return nil
 }
 
-func (m *Matcher) announce(home address.Home, kind Kind, price int) []Notice {
+// announce leaves out the searches that start below minLow.
+func (m *Matcher) announce(home address.Home, kind Kind, price, minLow int) []Notice {
 	if m.sent[home] == nil {
 		m.sent[home] = sentLog{}
 	}
@@ -151,6 +156,9 @@ func (m *Matcher) announce(home address.Home, kind Kind, price int) []Notice {
 	var notices []Notice
 	for i := range m.searches {
 		search := &m.searches[i]
+		if search.Low < minLow {
+			continue
+		}
 		if !m.matches(search, home, price) || told[search.Person] && m.fault != Duplicates {
 			continue
 		}
