@@ -80,11 +80,17 @@ pub fn PriceOrder.owners(self, from: Price, to: Price, floor: Floor) -> List<Tex
       }
     }
 
-    people.append(entry.value.filter_map(search => if floor.admits(search) {
-      copy search.person
-    } else {
-      none
-    }))
+    spec before = people
+    for search in entry.value {
+      invariant every person in before { people.has(person) }
+      invariant every other: Search {
+        if entry.value.has(other) and floor.admits(other) and not _rest.has(other) {
+          people.has(other.person)
+        }
+      }
+
+      if floor.admits(search) { people.push(search.person) }
+    }
   }
 
   people

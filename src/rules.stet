@@ -192,6 +192,22 @@ pub proof fn news_is_due(past: [Action], action: Action, home: Home, notice: Not
   lowest_is_lowest(past, notice.person, home.key)
 }
 
+// The harm of noise: whatever the event, nobody hears about a home that fits none of their
+// searches. Nor do they hear of a rise if each of their ranges started at or below the old price,
+// or doesn't have the new one.
+pub proof fn only_what_fits_is_due(past: [Action], action: Action, notice: Notice) {
+  require is_due(past, action, notice)
+  claim action is :listed(home, price) | :repriced(home, _, price)
+    and wants(past, notice.person, home, price)
+  claim if action is :repriced(home, from, to) and to >= from {
+    not every search: Search {
+      if is_saved(past, search) and search.person == notice.person and search.area == home.area {
+        search.low <= from or to < search.low or to > search.high
+      }
+    }
+  }
+}
+
 // The harm of bumping: whatever came before, a home that's withdrawn and listed again at that price
 // is news to nobody, so long as no price is asked for it in between.
 pub proof fn bumping_is_silent(past: [Action], at: Int, home: Home, price: Price) {
