@@ -54,6 +54,8 @@ pub fn Tally.add(edit self, outcomes: [Outcome]) {
       == (old @missing).by_kind.sum()
         + (old @extra).by_kind.sum()
         + difference_count(outcomes[..at])
+
+    // Each notice so far has been counted once, under its kind.
     invariant @adds(old self, outcomes[..at])
 
     @agreed.add(outcome.split.agreed)
