@@ -38,6 +38,21 @@ awk 'BEGIN {
 timeout 30 "$PROGRAM" notices shapes > out
 test "$(cat out)" = 'line 800001: ann, new home at 599999'
 
+# Rises that stay inside many ranges, or that jump over them. Looking at each of those ranges would
+# take 10 billion tests. Only Ann's is entered.
+for prices in '250000 255000' '250000 290000' '199000 321000'; do
+  set -- $prices
+  awk -v from="$1" -v to="$2" 'BEGIN {
+    for (i = 0; i < 100000; i++) print "list L" i, from, i, "Elm Street, Oakfield"
+    for (i = 0; i < 100000; i++) print "save s" i, "p" i, "200000-320000 Oakfield"
+    print "save last ann 251000-330000 Oakfield"
+    for (i = 0; i < 100000; i++) print "reprice L" i, to
+  }' > rises
+  timeout 30 "$PROGRAM" notices rises > out
+  test "$(wc -l < out)" -eq 100000
+  test "$(grep -c ": ann, price rise at $2$" out)" -eq 100000
+done
+
 # An audit of 200,000 events, with a log that agrees, in another order, and then with an empty one.
 "$PROGRAM" invent --events 200000 --people 20000 --areas 500 > country
 "$PROGRAM" notices country | sort > log
