@@ -48,6 +48,20 @@ told that person. The first 10 differences are explained, and `--show N` changes
 | `once` | never sends a second notice about a home |
 | `strict` | leaves out the top price of a range |
 
+## Price rises
+A notice is a `new home`, a `price cut`, a `relisting` or a `price rise`. The last is sent when a
+`reprice` takes a listing from below the bottom of someone's range to inside it, in that search's
+area:
+
+    $ printf '%s\n' 'save s1 ann 280000-320000 Oakfield' 'list L1 250000 14 Elm St, Oakfield' \
+        'reprice L1 290000' | tmp/main notices -
+    line 3: ann, price rise at 290000
+
+The price before is that listing's own, and the search may be older or newer than the listing. A
+search brings no notice for a rise that stays below its range, stays inside it, leaves it or jumps
+over it. As with any notice, someone who has been told that price or a lower one for the home
+hears nothing.
+
 ## Auditing the live site
 `audit HISTORY LOG` says where the site's notices differ from the indexed matcher's, and why. It
 never runs the older matcher. Either file may be `-`, but not both.
@@ -98,7 +112,7 @@ home if there is one. The cause is the first that applies:
 | `knock-on` | The log has just what was owed, even if that's nothing. Look for an earlier finding for that person and home. |
 | `unsent` | A notice was owed, and none was logged. |
 | `misworded` | A notice was owed, but the logged one has another kind or price. |
-| `not news` | One was logged, but the event isn't a new home, a cut or a relisting at another price. |
+| `not news` | One was logged, but the event isn't a new home, a cut, a relisting at another price or a rise into one of that person's ranges. |
 | `no search` | One was logged, but none of that person's searches fits. |
 | `already told` | One was logged, but they'd been told that price or a lower one. |
 
@@ -171,9 +185,12 @@ Of the indexed matcher, over a whole history:
   or of one that was withdrawn since the home last had a new price.
 - Each notice that a person gets about a home is at a lower price than all their earlier ones.
 - A new home, a cut or a relisting at another price reaches everyone who has a search that fits it,
-  unless they've been told that price or a lower one. Nothing else is sent.
+  unless they've been told that price or a lower one.
+- A rise reaches everyone whose range it enters, with the same exception, and sends nothing to
+  anyone else. Nothing but those four is sent.
 - Nobody hears about a home that fits none of their saved searches.
-- A notice has the price that's asked, and is rightly called a new home, a price cut or a relisting.
+- A notice has the price that's asked, and is rightly called a new home, a price cut, a relisting or
+  a price rise.
 
 Of a comparison:
 - The older matcher is given each event once, in order. Whatever it sends, the missing and extra
@@ -201,6 +218,7 @@ Of an audit, given the notices that were logged at each event and the event that
 - All the Go code: the older matcher, and the address matching. Both matchers share the address
   matching, so a comparison can't show a mistake in it. Its own tests set every short form against
   every other, and try flats first and last, and every letter against its capital.
+- That the two matchers agree when no fault is planted.
 - The index's speed.
 - Reading the command line and a history's text, which includes refusing the three slips, and that
   nothing is printed before a refusal.
@@ -208,8 +226,8 @@ Of an audit, given the notices that were logged at each event and the event that
   columns, and the table of totals.
 - That a report explains the earliest differences, and each of them once.
 - Reading a log, and which event `--from` starts at. So it's only tested that what `notices` prints
-  passes its history's audit. It may not if a name has control characters or direction marks, which
-  are printed as U+FFFD.
+  passes its history's audit. It may not if a name has control characters, which are printed as
+  U+FFFD. Those include direction marks, U+2028 and U+2029.
 - Which findings an audit shows, the events beside them, and the counts in its table of causes.
 - The invented histories, and that a trial takes each seed in turn and adds up their totals.
 
@@ -219,11 +237,11 @@ same difference on their own.
 
 ## Size
 On 200,000 invented events with 20,000 people in 500 areas, `notices` took 2 s and 130 MB, and
-25 s with `--older`. On ten times as many of each, the indexed matcher took 22 s and 1.2 GB. A
+29 s with `--older`. On ten times as many of each, the indexed matcher took 16 s and 1.2 GB. A
 history is held in memory, and a comparison takes about as long as the older matcher does.
 
-An audit of those 200,000 events and their 564,000 notices took 2 s and 320 MB, and ten times as
-many took 24 s and 3.1 GB. With the 200,000 events crowded into 3 areas, it took 6 to 9 s.
+An audit of those 200,000 events and their 584,000 notices took 2 s and 330 MB, and ten times as
+many took 21 s and 3.2 GB. With the 200,000 events crowded into 3 areas, it took 6 to 9 s.
 
 ## The code
 older/ is the Go module, which src/older.go and src/addresses.go connect to the command. For the
