@@ -169,15 +169,18 @@ That has limits both ways:
   one character and as e with an accent.
 
 ## What's proved
-The proofs start from a history's parsed lines, and end at values that are ready to print. They take
-"the same home" and "the same area" from the Go address matching, whatever it answers. They're about
-runs that finish, so they don't rule out a panic or running out of memory.
+Four parts are proved, each for whatever it's given. Reading the text, handing the events from one
+part to the next and printing the answers are only tested. "The same home" and "the same area" mean
+whatever the Go address matching says.
 
-Of a history's events:
-- Each is about the search or home that its id was last opened for, and a new price is judged
-  against that listing's previous one.
-- A history is accepted unless an event is impossible or the Go code refuses an address or an area.
-  It's then refused with the number of the first such line.
+The proofs don't rule out a panic or running out of memory. The exit codes below are for runs whose
+output can be written: otherwise 0 becomes 101, and a closed pipe gives 141.
+
+Of a history whose lines are all well formed:
+- Each event is about the search or home that its id was last saved or listed for. A new price is
+  judged against that listing's previous one.
+- It's accepted unless an event is impossible, such as a new price for no listing, or the Go code
+  refuses an address or an area. It's then refused with the number of the first such line.
 
 Of the indexed matcher, over a whole history:
 - Nobody gets more than one notice for a change.
@@ -186,8 +189,9 @@ Of the indexed matcher, over a whole history:
 - Each notice that a person gets about a home is at a lower price than all their earlier ones.
 - A new home, a cut or a relisting at another price reaches everyone who has a search that fits it,
   unless they've been told that price or a lower one.
-- A rise reaches everyone whose range it enters, with the same exception, and sends nothing to
-  anyone else. Nothing but those four is sent.
+- A rise reaches everyone whose range it enters from below, unless they've been told that price or a
+  lower one. Nobody else hears of it.
+- No other event sends a notice.
 - Nobody hears about a home that fits none of their saved searches.
 - A notice has the price that's asked, and is rightly called a new home, a price cut, a relisting or
   a price rise.
@@ -196,8 +200,8 @@ Of a comparison:
 - The older matcher is given each event once, in order. Whatever it sends, the missing and extra
   notices are exactly how that differs from the rules above.
 - The agreed, missing and extra notices of a history are each counted once, under their kind.
-- Once `compare` or `trial` has compared anything, its exit code is 1 if any history had a missing
-  or an extra notice, and 0 if none had.
+- Unless `compare` or `trial` refuses its input, its exit code is 1 if any history had a missing or
+  an extra notice, and 0 if none had.
 - Each difference that's explained is a real one. At a listing or a new price, it comes with just
   the events so far of that home and of that person's searches in its area. The reason that's chosen
   for it is true of the indexed matcher, and so is the price that the reason quotes.
@@ -209,7 +213,7 @@ Of an audit, given the notices that were logged at each event and the event that
 - A knock-on follows an earlier finding for the same person and home.
 - The agreed, missing and extra notices of the audited events are each counted once, under their
   kind.
-- Once it has audited a log, its exit code is 1 if there's a finding, and 0 if there's none.
+- Unless it refuses its input, its exit code is 1 if there's a finding, and 0 if there's none.
 - It never runs the older matcher.
 
 `notices` is also proved to ask only the matcher that was chosen.
@@ -217,7 +221,8 @@ Of an audit, given the notices that were logged at each event and the event that
 ## What's only tested
 - All the Go code: the older matcher, and the address matching. Both matchers share the address
   matching, so a comparison can't show a mistake in it. Its own tests set every short form against
-  every other, and try flats first and last, and every letter against its capital.
+  every other, and try flats first and last, and every letter against its capital, where that's one
+  character.
 - That the two matchers agree when no fault is planted.
 - The index's speed.
 - Reading the command line and a history's text, which includes refusing the three slips, and that
