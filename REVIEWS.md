@@ -72,3 +72,55 @@ Each of these was seen, and may be as you want it. README.md or NOTES.md names t
   search `-5 Oakfield`, and list one home there at 5. `compare --fault strict --show 200000` took
   153 s, where `audit` showed as many findings in 2 s. It isn't counted as a bug, since
   `--show 100000` added no time on 100,000 invented events crowded into 3 areas.
+
+## 2027-01-07, a second look, at ebb812d
+One more bug, which is very small. The code hasn't changed since the review above, and its two bugs
+are still there.
+
+### What was tried
+- `compare` with each of the five faults on 300 random histories, against a separate model: the
+  differences, the events and columns beside them, the totals and the exit code. 644 of the reports
+  were run again as histories, and each gave its own difference.
+- The events and cells of 500 audits against that model, and which findings `--show` picks.
+- `trial` with the least and greatest seeds, people and areas, and the `invent` commands that it
+  prints. 200,000 histories ran in 14 MB.
+- Every character in a name, through both matchers and an audit. Every punctuation mark in an
+  address, and all 21,844 streets of up to seven words from `flat`, `1`, `11` and `z`.
+- Pipes that stall for two minutes on either side, named and non-blocking pipes, closed streams, and
+  output that fails partway. The Go processes were killed during a comparison, which then either
+  finished rightly or exited 101.
+- One home with 200,000 cuts or agents, and 100,000 copies of one search or one line of a log.
+
+### Bugs
+**3. What `notices` prints fails its audit if a name has a character from U+10FE80 to U+10FEFF.**
+Those are for private use, so hardly anyone will meet this.
+
+    printf 'save s1 ann\364\217\272\200 - Oakfield\nlist L1 300000 14 Elm St, Oakfield\n' > history
+    tmp/main notices history | tmp/main audit history -
+
+- Right: "The log agrees", and exit code 0. Rule 11 of NOTES.md excepts only control characters,
+  direction marks, U+2028 and U+2029. No other character breaks that rule.
+- Seen: the name is printed with U+FFFD. The audit has two findings, `no search` and `unsent`, and
+  exits 1.
+
+### For the owner to decide
+Each of these was seen. In the histories, Ann's search is `-320000 Oakfield`.
+- **More slips are misread without a word,** and exit 0:
+  - `list L1 14 Elm St, Oakfield`, with no price, tells Ann of a home at 14. She then never hears
+    its real price, since `reprice L1 290000` is a rise.
+  - A file that's cut short at `reprice L1 29` tells her of a cut to 29.
+  - Joining two files, if the first has no last line feed, can give a listing that ends in
+    `Oakfieldreprice L1 290000`. She hears of neither event.
+  - A soft hyphen, which can't be seen, parts a word. Inside "Oakfield" it hides the listing, and
+    inside "Elm" it makes a relisting at the same price a new home.
+  - `Flat 2, 14 Elm St，Oakfield`, whose last comma is a wide one, isn't in Oakfield.
+- **An empty history passes.** If the first half of README.md's `invent … | compare -` fails, as with
+  `--seed x`, the second says "The matchers agree over 0 events" and the pipeline exits 0.
+- **`audit - /dev/stdin` isn't refused as two dashes are.** From a pipe, the log is read as empty,
+  and every notice is `unsent`.
+- **README.md's time for an audit in 3 areas doesn't say how many people there are.** It fits the
+  default of 12, which took 5 to 8 s. With the 20,000 of the paragraph before, there are 91 million
+  notices. That audit wasn't run: one of 5.9 million took 1.4 GB, so it would need about 22 GB.
+- **Two unlikely histories take over 100 s.** One is `notices` when a person has 100,000 copies of a
+  search that fits 100,000 homes. The other is `compare` with 200,000 open listings of one home,
+  where the indexed matcher alone takes 1 s.
