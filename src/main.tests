@@ -55,7 +55,7 @@ test "an invented history can be piped to either matcher" with scenarios {
   })
 }
 
-test "the matchers agree on the example, and on an empty history" with scenarios {
+test "the matchers agree on the example" with scenarios {
   expected = """
                 older  indexed  missing  extra
     new home        1        1        0      0
@@ -67,7 +67,6 @@ test "the matchers agree on the example, and on an empty history" with scenarios
     """
   with_tool(() => {
     expect run_command("compare elm") == CommandResult { stdout: expected }
-    expect run_command("compare -").stdout.ends_with("The matchers agree over 0 events.\n")
   })
 }
 
@@ -190,6 +189,20 @@ fn run_on(text: Str) -> CommandResult {
   run_command(each("notices -", "notices - --older", "compare -", "audit - elm"), input: text)
 }
 
+test "a history with no events is refused" with scenarios {
+  text = each("", "# Exported in May\n\n", "\u{feff}", " \r\n\u{a0}")
+  with_tool(() => { expect run_on(text) == refusal("the history has no events") })
+}
+
+test "an invented history needs an event" with scenarios {
+  command = each("invent", "trial")
+  with_tool(() => {
+    expect run_command("{command} --events 0")
+      == refusal("--events must be at least 1, and not too large (see --help)")
+    expect run_command("{command} --events 1").exit_code == 0
+  })
+}
+
 test "a comment after an event is refused" with scenarios {
   (search, listing) =
     ("save s1 ann 200000-320000 Oakfield", "list L1 300000 14 Elm Street, Oakfield")
@@ -297,7 +310,14 @@ test "a log that agrees gets just the totals" with scenarios {
     expect run_audit(may, log) == CommandResult { stdout: expected }
     expect run_command("audit history -", input: log) == CommandResult { stdout: expected }
     expect run_command("audit - log", input: may) == CommandResult { stdout: expected }
-    expect run_audit("", "").stdout.ends_with("The log agrees over 0 events.\n")
+  })
+}
+
+test "an audit's log may be empty, but its history needs an event" with scenarios {
+  with_tool(() => {
+    expect run_audit("save s1 ann - Oak", "").stdout.ends_with("The log agrees over 1 event.\n")
+    scenarios.write_file("history.txt", "")
+    expect run_command("audit history.txt -") == refusal("the history has no events")
   })
 }
 
@@ -647,8 +667,8 @@ test "--from counts lines and not events, and needs an event to audit" with scen
 
     expect run_audit("{elm_street}# June\n", log, "--from 18")
       == refusal("--from: the history has no event on line 18 or after it")
-    expect run_audit("", "", "--from 1").exit_code == 0
-    expect run_audit("", "", "--from 2").exit_code == 2
+    expect run_audit("", "", "--from 1") == refusal("the history has no events")
+    expect run_audit("", "", "--from 2") == refusal("the history has no events")
     expect run_audit(elm_street, log, "--from 0").exit_code == 2
   })
 }

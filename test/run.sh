@@ -17,6 +17,11 @@ test "$("$PROGRAM" notices history)" = 'line 2: ann, new home at 300000'
 expect_exit 2 compare missing
 grep -q 'no such file or folder' err
 
+# A pipeline fails if its first half does.
+"$PROGRAM" invent --seed x 2> /dev/null | expect_exit 2 compare -
+test ! -s out
+grep -qx 'homes: the history has no events' err
+
 expect_exit 0 trial
 grep -qx 'The matchers agree over 30,000 events.' out
 
