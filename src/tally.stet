@@ -73,6 +73,9 @@ pub table Source | agrees: Str          | differs: Str {
 }
 
 pub fn Tally.summary(self, source: Source) -> Text {
+  // Nobody is told that two sides agree when no event was checked.
+  proved require @events > 0
+
   var rows: List<List<Text>> = [["", source.name, "indexed", "missing", "extra"]]
   for kind in Kind.all {
     (agreed, missing, extra) = (@agreed.of(kind), @missing.of(kind), @extra.of(kind))
