@@ -24,6 +24,7 @@
     Those include direction marks, U+2028 and U+2029.
 12. A rise that enters none of my ranges sends me nothing.
 13. With no fault planted, the two matchers agree.
+14. I'm never told that the matchers or a log agree when no event was checked.
 
 ## Other rules
 - A relisting at the same price is news to nobody, even to someone who never heard of the home.
@@ -61,5 +62,5 @@
 - A notice that was owed isn't a finding if neither the log nor the indexed matcher has it.
 - In a log's line, only the last comma ends the name, so a name can have commas of its own.
 - A log's line that isn't UTF-8 is malformed, even if it's a comment.
-- An audit refuses two dashes before it reads anything. Then it refuses a bad history, then a bad
-  log, and last a `--from` that's past the last event.
+- An audit refuses two dashes before it reads anything. Then it refuses a bad or empty history, then
+  a bad log, and last a `--from` that's past the last event.

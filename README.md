@@ -69,7 +69,7 @@ never runs the older matcher. Either file may be `-`, but not both.
 The log has a notice on each line, as `notices` prints them, in any order. It may name any person
 and any event, and a repeated line was sent twice. Spacing, blank lines, comments and carriage
 returns are as in a history. The first line that's malformed, or whose number isn't an event's, is
-refused with its number in the log.
+refused with its number in the log. A log may be empty.
 
 This site skipped Ann's cut to 290000, and later told her of a cut to 295000:
 
@@ -122,8 +122,8 @@ only the log has it, and extra if only the indexed matcher does.
 
 If the log starts late, `--from N` audits and counts only the events from line N of the history on.
 People are taken to have been told what the indexed matcher sent before then. The log's lines for
-those events are checked and then ignored, and the report has `?` for them. An N above 1 is refused
-if no event is on that line or after it.
+those events are checked and then ignored, and the report has `?` for them. N is refused if no event is
+on that line or after it.
 
 ## Histories
 A history has one event on each line, oldest first. Blank lines and lines that begin with # are
@@ -138,6 +138,9 @@ skipped.
 Ids and people are one word each, and prices are whole numbers. A range includes both ends, and
 either may be left out. An address has its area after its last comma. NOTES.md has the finer points
 of what counts as news.
+
+A history with no events is refused, even if it has comments or blank lines. So is an `--events`
+below 1.
 
 A history with a bad line is refused, with that line's number. That includes these slips:
 - **A comment after an event.** An area can't have a #, in a search or in an address. The rest of an
@@ -216,7 +219,9 @@ Of an audit, given the notices that were logged at each event and the event that
 - Unless it refuses its input, its exit code is 1 if there's a finding, and 0 if there's none.
 - It never runs the older matcher.
 
-`notices` is also proved to ask only the matcher that was chosen.
+`notices` is also proved to ask only the matcher that was chosen. And `compare`, `trial` and `audit`
+are proved to give a verdict only after they've checked at least one event. That an invented history
+has one is checked on every run.
 
 ## What's only tested
 - All the Go code: the older matcher, and the address matching. Both matchers share the address
@@ -226,7 +231,7 @@ Of an audit, given the notices that were logged at each event and the event that
 - That the two matchers agree when no fault is planted.
 - The index's speed.
 - Reading the command line and a history's text, which includes refusing the three slips, and that
-  nothing is printed before a refusal.
+  nothing is printed before a refusal. So is that `notices` refuses a history with no events.
 - Everything that's printed: the lines of `notices`, a report's words, its older and indexed
   columns, and the table of totals.
 - That a report explains the earliest differences, and each of them once.

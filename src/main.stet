@@ -35,11 +35,13 @@ data CompareOptions {
   show: Size = 10,  // how many differences to explain
 }
 
+type EventCount = Int where 1 <= it <= 1 << 56  // This is a Size, but not 0.
+
 data Invention {
-  seed: Int = 1,       // the same seed gives the same history
-  events: Size = 300,  // how many events a history has
-  people: Count = 12,  // how many people are looking for a home
-  areas: Count = 3,    // how many areas there are
+  seed: Int = 1,             // the same seed gives the same history
+  events: EventCount = 300,  // how many events a history has
+  people: Count = 12,        // how many people are looking for a home
+  areas: Count = 3,          // how many areas there are
 }
 
 data NoticesOptions {
@@ -62,12 +64,16 @@ const exit_different: u8 = 1
 const exit_trouble: u8 = 2
 
 type NotText {}
+type NoEvents {}
 type TwoDashes {}
 type NothingToAudit { from: Count }
 
-fn read_history(file: cli.FileOrDash) -> List<Step> {
+type Steps = List<Step> where it.size > 0
+
+fn read_history(file: cli.FileOrDash) -> Steps {
   bytes = io.reader_or_stdin(file.path()).read_all()
-  timeline.resolve(history.parse(bytes.utf8() else fail NotText {}))
+  steps = timeline.resolve(history.parse(bytes.utf8() else fail NotText {}))
+  Steps.of(steps) else fail NoEvents {}
 }
 
 // A history can hold anything, and most lines quote from one.
@@ -116,7 +122,7 @@ spec fn all_agree() -> Bool {
   every comparison.run returned outcomes { comparison.difference_count(outcomes) == 0 }
 }
 
-fn compare(take steps: List<Step>, options: CompareOptions) -> u8 {
+fn compare(take steps: Steps, options: CompareOptions) -> u8 {
   claim comparison.run.calls.size == 1
   claim before comparison.run(given, fault) { given == old steps and fault == options.fault }
   claim Tally.add.calls.size == 1
@@ -143,9 +149,10 @@ fn trial(histories: Count, first: Invention, options: CompareOptions) -> u8 {
   for index in 0..histories {
     // A difference in an earlier history still counts at the end.
     invariant (tally.differences() == 0) == all_agree()
+    invariant tally.events >= index
 
     invention = Invention { ..first, seed: first.seed +% index }  // Any 64 bits are a seed.
-    steps = timeline.resolve(invention.lines()) catch e {
+    steps: Steps = timeline.resolve(invention.lines()) catch e {
       panic("an invented history is possible, but line {e.number} wasn't")
     }
 
@@ -161,6 +168,7 @@ fn trial(histories: Count, first: Invention, options: CompareOptions) -> u8 {
 }
 
 fn conclude(tally: Tally, shown: Size) -> u8 {
+  proved require tally.events > 0
   claim result == if tally.differences() == 0 { 0 } else { 1 }
 
   print_lines(tally.summary(:older))
@@ -170,7 +178,6 @@ fn conclude(tally: Tally, shown: Size) -> u8 {
 
 // Returns the position of the first event that's on line `from` or after it.
 fn first_audited(steps: [Step], from: Count) -> Size {
-  if from == 1 { return 0 }  // A whole history can be audited, even if it's empty.
   steps.find_where(step => step.line.number >= from) else fail NothingToAudit { from }
 }
 
@@ -261,6 +268,7 @@ fn main() -> u8 {
       TwoDashes(_) => "the history and the log can't both be standard input"
       NothingToAudit(nothing) =>
         "--from: the history has no event on line {nothing.from} or after it"
+      NoEvents(_) => "the history has no events"
       NotText(_) => "the history isn't UTF-8 text"
       io.Error(error) => "{error}"
     }

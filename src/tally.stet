@@ -20,7 +20,7 @@ fn Counts.add(edit self, sent: [Notice]) {
   for notice in sent { @by_kind[Int(notice.kind)] += 1 }
 }
 
-pub type Tally { events: Size, agreed: Counts, missing: Counts, extra: Counts }
+pub type Tally { pub readonly events: Size, agreed: Counts, missing: Counts, extra: Counts }
 
 pub fn Tally.new() -> Tally {
   claim result.events == 0 and result.differences() == 0
