@@ -278,6 +278,32 @@ test "a carriage return before white space, and a # before the area, are read" w
   })
 }
 
+test "a name matches its own capitals, where one of them is several characters" with scenarios {
+  text = """
+    save s1 ann 200000-320000 Երևան
+    save s2 bo - Αθήνα
+    save s3 cy - Oak\u{fb01}eld
+    list L1 300000 14 Աբովյան, ԵՐԵՒԱՆ
+    list L2 300000 5 Μα\u{390}ου, Αθήνα
+    withdraw L2
+    list L3 300000 5 ΜΑΙ\u{308}\u{301}ΟΥ, ΑΘΉΝΑ
+    list L4 250000 14 Elm St, OAKFIELD
+    list L5 300000 5 Μαιου, Αθήνα
+
+    """
+  expected = """
+    line 4: ann, new home at 300000
+    line 5: bo, new home at 300000
+    line 8: cy, new home at 250000
+    line 9: bo, new home at 300000
+
+    """
+  command = each("notices -", "notices - --older")
+  with_tool(() => {
+    expect run_command(command, input: text) == CommandResult { stdout: expected }
+  })
+}
+
 const may = """
   save s1 ann 200000-320000 Oakfield
   save s2 bo 250000-290000 Oakfield
