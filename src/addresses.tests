@@ -157,6 +157,42 @@ test "every letter is the same as its capital and its small form" {
   }
 }
 
+fn matches_its_upper_case(name: Str) -> Bool {
+  capitals = unicode.upper(name)
+  Addresses.area(name) == Addresses.area(capitals)
+    and is_same_home("{name}, {name}", "{capitals}, {capitals}")
+}
+
+// Returns each character that upper case changes.
+fn small_letters() -> List<Char> {
+  var letters = List<Char>()
+  for code in 0..=0x10ffff {
+    letter = Char.of(u32(code)) else continue
+    if unicode.upper("{letter}") != "{letter}" { letters.push(letter) }
+  }
+
+  letters
+}
+
+test "a name matches its upper case, whichever character is in it" {
+  expect small_letters().filter(letter => not matches_its_upper_case("a{letter}b")) == []
+}
+
+test "any name matches its upper case" (picks: [u8], rest: Text) {
+  // Generated text hardly ever has odd capitals beside short forms, flats and punctuation.
+  parts = " |-|’|s|at|reet|ß|ẞ|ı|İ|ς|ŉ|և|ﬂ|ﬆ|ᾷ|ᾼ|\u{301}|\u{345}|\u{390}".split('|').list()
+  name = picks.map(pick => parts[pick % parts.size]).join("")
+  expect matches_its_upper_case("1 {name}{rest.replace(",", " ")}")
+}
+
+test "a small letter never matches itself without its accents" {
+  for letter in small_letters() {
+    if unicode.nfd("{letter}").char_list() is [bare, _, ..] {
+      expect Addresses.area("{letter}") != Addresses.area("{bare}")
+    }
+  }
+}
+
 test "a search's area is spelled as a home's is" {
   expect Addresses.area("SAINT  Albans") == Addresses.home("1 Flat Road, St. Albans").area
 }
