@@ -25,6 +25,7 @@
 12. A rise that enters none of my ranges sends me nothing.
 13. With no fault planted, the two matchers agree.
 14. I'm never told that the matchers or a log agree when no event was checked.
+15. A street or an area always matches its own upper case, as Unicode gives it.
 
 ## Other rules
 - A relisting at the same price is news to nobody, even to someone who never heard of the home.

@@ -155,7 +155,9 @@ A history with a bad line is refused, with that line's number. That includes the
 
 ## Address matching
 Two addresses are one home, and two names are one area, if they differ only in:
-- Case, in any alphabet. ß matches ss.
+- Case, in any alphabet. A name matches its upper case as Unicode 17 gives it, even where a letter's
+  capital is several characters. So ß matches ss, ﬁ matches fi, and Երևան matches ԵՐԵՒԱՆ. Accents
+  count.
 - Punctuation. The apostrophes ' and ’ are dropped, and any other counts as a space, apart from the
   comma before the area. So 14-A is 14 A, and not 14A.
 - These short forms: St for Street or Saint, Rd, Ave, Ln, Dr, Cl, Ct, Cres, Gdns, Pl, Sq and Ter.
@@ -226,8 +228,7 @@ has one is checked on every run.
 ## What's only tested
 - All the Go code: the older matcher, and the address matching. Both matchers share the address
   matching, so a comparison can't show a mistake in it. Its own tests set every short form against
-  every other, and try flats first and last, and every letter against its capital, where that's one
-  character.
+  every other, and try flats first and last, and every character against its upper case.
 - That the two matchers agree when no fault is planted.
 - The index's speed.
 - Reading the command line and a history's text, which includes refusing the three slips, and that

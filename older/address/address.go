@@ -56,8 +56,8 @@ func Area(name string) (string, error) {
 	return strings.Join(parts, " "), nil
 }
 
-// Apostrophes are dropped, and ß is SS in capitals.
-var respellings = strings.NewReplacer("'", "", "’", "", "ß", "ss")
+// Apostrophes are dropped, and a letter is spelled as its capital is, so ß is ss.
+var respellings = strings.NewReplacer(append([]string{"'", "", "’", ""}, capitalSpellings...)...)
 
 func words(text string) []string {
 	// Two small letters can share a capital, as σ and ς do.
