@@ -36,7 +36,7 @@ test "a history's control characters don't reach the terminal" with scenarios {
 test "a history that can't be read is refused, before any notice" with scenarios {
   with_tool(() => {
     expect run_command("notices gone") == refusal(`"gone": no such file or folder`)
-    expect run_command("notices -", input: [0xff]) == refusal("the history isn't UTF-8 text")
+    expect run_command("notices -", input: [0xff]) == refusal("line 1: this isn't UTF-8 text")
     expect run_command("notices -", input: "\ndrop") == refusal("line 2: expected drop SEARCH")
     expect run_command("notices -", input: "{elm_street}withdraw L1")
       == refusal("line 18: L1 isn't listed")
@@ -185,7 +185,7 @@ test "a comparison of a bad history prints nothing but the line" with scenarios 
 }
 
 // Runs any one of the commands that read a history.
-fn run_on(text: Str) -> CommandResult {
+fn run_on(text: [u8]) -> CommandResult {
   run_command(each("notices -", "notices - --older", "compare -", "audit - elm"), input: text)
 }
 
@@ -200,6 +200,14 @@ test "an invented history needs an event" with scenarios {
     expect run_command("{command} --events 0")
       == refusal("--events must be at least 1, and not too large (see --help)")
     expect run_command("{command} --events 1").exit_code == 0
+  })
+}
+
+test "a line that isn't UTF-8 is refused with its number, even if it's a comment" with scenarios {
+  latin_1 = concat([each("list L1 300000 1 Caf", "# Caf"), [0xe9], " Row, Oakfield\n"])
+  with_tool(() => {
+    expect run_on(concat(["save s1 ann - Oakfield\n", latin_1]))
+      == refusal("line 2: this isn't UTF-8 text")
   })
 }
 
