@@ -211,6 +211,34 @@ test "a line that isn't UTF-8 is refused with its number, even if it's a comment
   })
 }
 
+type Row = comment([u8]) | search(name: [u8]) | bad_drop([u8])
+
+// Returns the line, with the drawn bytes as part of one word.
+fn Row.line(self, number: Int) -> List<u8> {
+  (before, bytes, after) = match self {
+    :comment(bytes) => ("# ", bytes, "")
+    :search(name) => ("save s{number} a", name, " - Oak")
+    :bad_drop(bytes) => ("drop s1 s", bytes, "")
+  }
+
+  concat([before, bytes.filter(byte => not byte.is_space()), after, "\n"])
+}
+
+test "whatever its bytes, a history is refused at its first malformed line, or read" (rows: [Row])
+    with scenarios {
+  var text = copy "save s1 ann - Oak\n".bytes, problems = List<Text>()
+  for at, row in rows {
+    number = at + 2
+    line = row.line(number)
+    text.extend(line)
+    if line.utf8() is none { problems.push("line {number}: this isn't UTF-8 text") }
+    if row is :bad_drop(_) { problems.push("line {number}: expected drop SEARCH") }
+  }
+
+  expected = if problems is [first, ..] { refusal(first) } else { CommandResult {} }
+  with_tool(() => { expect run_command("notices -", input: text) == expected })
+}
+
 test "a comment after an event is refused" with scenarios {
   (search, listing) =
     ("save s1 ann 200000-320000 Oakfield", "list L1 300000 14 Elm Street, Oakfield")
