@@ -46,7 +46,8 @@
 - A home can have several listings at once. Each one after its first counts as a relisting.
 - An id can be used again once its search is dropped or its listing is withdrawn.
 - A history with a bad line, an unreadable address or an impossible event is refused whole, with
-  that line's number, before anything else is printed.
+  that line's number, before anything else is printed. The first malformed line is the one that's
+  reported, even if an unreadable address or an impossible event comes before it.
 - Any Unicode space parts an area's words, so `200000- 320000 Oakfield` is refused even if it has a
   no-break space before Oakfield.
 - White space after a carriage return is whatever a blank line may hold, such as a no-break space.
@@ -62,6 +63,6 @@
   tells nothing. Each of several notices at one event tells its own price.
 - A notice that was owed isn't a finding if neither the log nor the indexed matcher has it.
 - In a log's line, only the last comma ends the name, so a name can have commas of its own.
-- A log's line that isn't UTF-8 is malformed, even if it's a comment.
+- A line of a history or a log that isn't UTF-8 is malformed, even if it's a comment.
 - An audit refuses two dashes before it reads anything. Then it refuses a bad or empty history, then
   a bad log, and last a `--from` that's past the last event.

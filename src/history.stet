@@ -34,12 +34,12 @@ pub fn Event.line(self) -> Text {
 }
 
 // Blank lines and comments are skipped, but they count in the line numbers.
-pub fn parse(text: Str) -> List<Line> {
+pub fn parse(file: [u8]) -> List<Line> {
   var lines = List<Line>()
-  for index, line in text.lines() {
+  for index, line in (file.strip_prefix("\u{feff}") else file).lines() {
     number = index + 1
     {
-      if not is_skipped(line) { lines.push(Line { number, event: parse_event(line) }) }
+      if text_of(line) is some(text) { lines.push(Line { number, event: parse_event(text) }) }
     } catch e {
       fail BadLine { number, problem: e.problem }
     }
@@ -50,14 +50,16 @@ pub fn parse(text: Str) -> List<Line> {
 
 pub data Malformed { problem: Text }
 
-// True of a blank line, and of one that begins with #.
-pub fn is_skipped(line: Str) -> Bool {
+// Reads a line of a history or a log. Returns none if it's blank, or begins with #.
+pub fn text_of(line: [u8]) -> Str? {
+  text = line.utf8() else fail Malformed { problem: "this isn't UTF-8 text" }
+
   // This comes before comments are skipped, since one could hide the rest of the file.
-  if line.cut('\r') is (_, some(rest)) and not rest.is_blank() {
+  if text.cut('\r') is (_, some(rest)) and not rest.is_blank() {
     fail Malformed { problem: "text follows a carriage return: end each line with a line feed" }
   }
 
-  line.is_blank() or line.trim_start().starts_with("#")
+  if text.is_blank() or text.trim_start().starts_with("#") { none } else { text }
 }
 
 fn parse_event(line: Str) -> Event {

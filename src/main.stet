@@ -63,7 +63,6 @@ AuditOptions is cli.Cli
 const exit_different: u8 = 1
 const exit_trouble: u8 = 2
 
-type NotText {}
 type NoEvents {}
 type TwoDashes {}
 type NothingToAudit { from: Count }
@@ -72,8 +71,7 @@ type Steps = List<Step> where it.size > 0
 
 fn read_history(file: cli.FileOrDash) -> Steps {
   bytes = io.reader_or_stdin(file.path()).read_all()
-  steps = timeline.resolve(history.parse(bytes.utf8() else fail NotText {}))
-  Steps.of(steps) else fail NoEvents {}
+  Steps.of(timeline.resolve(history.parse(bytes))) else fail NoEvents {}
 }
 
 // A history can hold anything, and most lines quote from one.
@@ -269,7 +267,6 @@ fn main() -> u8 {
       NothingToAudit(nothing) =>
         "--from: the history has no event on line {nothing.from} or after it"
       NoEvents(_) => "the history has no events"
-      NotText(_) => "the history isn't UTF-8 text"
       io.Error(error) => "{error}"
     }
 

@@ -28,9 +28,7 @@ pub fn parse(log: [u8], steps: [Step]) -> List<List<Notice>> {
 
 // Returns the number of the history's line and the notice, or none for a line that's skipped.
 fn parse_line(line: [u8]) -> (Int, Notice)? {
-  text = line.utf8() else fail Malformed { problem: "this isn't UTF-8 text" }
-  if history.is_skipped(text) { return none }
-
+  text = try history.text_of(line)
   words = text.cut('\r').0.words().list()
   if words is ["line", event, name, _, .., "at", price]
       and event.strip_suffix(":")?.parse_digits(10) is some(number)
