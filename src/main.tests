@@ -314,6 +314,29 @@ test "a carriage return before white space, and a # before the area, are read" w
   })
 }
 
+test "every kind of line may end in a carriage return and a no-break space" with scenarios {
+  text = """
+    save s1 ann -320000 Oakfield
+    list L1 300000 14 Elm St, Oakfield
+    reprice L1 290000
+    withdraw L1
+    list L1 280000 14 Elm Street, Oakfield
+    drop s1
+    reprice L1 270000
+
+    """
+  expected = """
+    line 2: ann, new home at 300000
+    line 3: ann, price cut at 290000
+    line 5: ann, relisting at 280000
+
+    """
+  with_tool(() => {
+    expect run_command("notices -", input: text.replace("\n", "\r\u{a0}\n"))
+      == CommandResult { stdout: expected }
+  })
+}
+
 test "a name matches its own capitals, where one of them is several characters" with scenarios {
   text = """
     save s1 ann 200000-320000 Երևան
