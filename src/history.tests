@@ -101,8 +101,31 @@ test "whatever ends its lines, a history is read whole or refused" (rows: [Row])
   if first_bad is some(bad) {
     expect problem_in(text).starts_with("{bad}: text follows a carriage return")
   } else {
-    // A no-break space at the end of a line stays in its area, where the matching ignores it.
-    expect parse(text).map(line => (line.number, line.event.line().replace(" \u{a0}", "")))
-      == events
+    expect parse(text).map(line => (line.number, line.event.line())) == events
+  }
+}
+
+// Every character that a blank line may hold.
+fn blanks() -> List<Text> {
+  var found = List<Text>()
+  for code in 0..0x10000 {
+    char = Char.of(u32(code)) else continue
+    if char != '\n' and "{char}".is_blank() { found.push("{char}") }
+  }
+
+  found
+}
+
+const blank_chars = blanks()
+
+test "any line is read as if a carriage return and white space weren't after it" (picks: [u8]) {
+  ending = "\r" + picks.map(pick => copy blank_chars[pick % blank_chars.size]).join("")
+  for whole in ["save s a 5- 75015", "list L 5 1 Elm, Oak", "drop s", "reprice L 5", "withdraw L"] {
+    // A line that's cut short has to be refused in the same words.
+    for size in 0..=whole.size {
+      line = whole[..size]
+      expect problem_in("{line}{ending}") == problem_in(line)
+      if problem_in(line) == "none" { expect parse("{line}{ending}") == parse(line) }
+    }
   }
 }
