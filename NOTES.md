@@ -51,6 +51,7 @@
 - Any Unicode space parts an area's words, so `200000- 320000 Oakfield` is refused even if it has a
   no-break space before Oakfield.
 - White space after a carriage return is whatever a blank line may hold, such as a no-break space.
+  Every kind of line is read as if that ending weren't there.
 - People's names and ids have to match exactly.
 - The address matching keeps the limits that README.md gives, because the spellings that it joins on
   purpose are far more common than the homes that it confuses.

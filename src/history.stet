@@ -50,12 +50,14 @@ pub fn parse(file: [u8]) -> List<Line> {
 
 pub data Malformed { problem: Text }
 
-// Reads a line of a history or a log. Returns none if it's blank, or begins with #.
+// Reads a line of a history or a log, up to any carriage return. Returns none if it's blank, or
+// begins with #.
 pub fn text_of(line: [u8]) -> Str? {
-  text = line.utf8() else fail Malformed { problem: "this isn't UTF-8 text" }
+  whole = line.utf8() else fail Malformed { problem: "this isn't UTF-8 text" }
+  (text, after_return) = whole.cut('\r')
 
   // This comes before comments are skipped, since one could hide the rest of the file.
-  if text.cut('\r') is (_, some(rest)) and not rest.is_blank() {
+  if after_return is some(rest) and not rest.is_blank() {
     fail Malformed { problem: "text follows a carriage return: end each line with a line feed" }
   }
 

@@ -29,7 +29,7 @@ pub fn parse(log: [u8], steps: [Step]) -> List<List<Notice>> {
 // Returns the number of the history's line and the notice, or none for a line that's skipped.
 fn parse_line(line: [u8]) -> (Int, Notice)? {
   text = try history.text_of(line)
-  words = text.cut('\r').0.words().list()
+  words = text.words().list()
   if words is ["line", event, name, _, .., "at", price]
       and event.strip_suffix(":")?.parse_digits(10) is some(number)
       and name.strip_suffix(",") is some(person)
