@@ -425,6 +425,26 @@ test "what notices prints passes its history's audit" (seed: Int, name: Text) wi
   })
 }
 
+test "a name with a private-use character is printed as written" with scenarios {
+  text = """
+    save s1 ann\u{10fe80} - Oakfield
+    list L1 300000 14 Elm St, Oakfield
+    drop s1
+    save s2 bo\u{10feff} - Oakfield
+    reprice L1 290000
+
+    """
+  sent = """
+    line 2: ann\u{10fe80}, new home at 300000
+    line 5: bo\u{10feff}, price cut at 290000
+
+    """
+  with_tool(() => {
+    expect run_command("notices -", input: text) == CommandResult { stdout: sent }
+    expect run_audit(text, sent).exit_code == 0
+  })
+}
+
 test "an audit counts findings and people, with commas" with scenarios {
   var log = "line 4: p0, new home at 1\n"
   for number in 0..1000 { log.add("line 1: p{number}, new home at 1\n") }
