@@ -2,6 +2,7 @@
 import unicode
 import ./audit { Audit, Cause, Finding }
 import ./comparison { Outcome }
+import ./display { EventRow }
 import ./notices { Notice }
 import ./topics { Topic, filed_under, topic_and_area }
 
@@ -65,7 +66,7 @@ fn cells_for(people: Set<Text>, outcomes: [Outcome]) -> Cells {
 }
 
 fn paragraph(finding: Finding, events: [Size], audited: Audit, cells: Cells) -> Text {
-  var rows: List<List<Text>> = [["line", "event", "log", "indexed"]]
+  var rows: List<EventRow> = [["line", "event", "log", "indexed"]]
   for at in events {
     line = audited.outcomes[at].step.line
     logged = if at < audited.start {
@@ -80,7 +81,7 @@ fn paragraph(finding: Finding, events: [Size], audited: Audit, cells: Cells) -> 
 
   number = audited.outcomes[finding.at].step.line.number
   heading = "line {number}: {finding.person}, {finding.cause.label}"
-  "{heading}\n" + unicode.format_table(rows, [:right]).lines().map(line => "  {line}\n").join("")
+  "{heading}\n" + display.event_table(rows).lines().map(line => "  {line}\n").join("")
 }
 
 fn cell(sent: [Notice]) -> Text {

@@ -1,6 +1,6 @@
 // Explains each missing or extra notice, with the events that led to it.
-import unicode
 import ./comparison { Outcome, actions, difference_count, is_faithful }
+import ./display { EventRow }
 import ./history { Price }
 import ./matcher { describes }
 import ./news
@@ -79,7 +79,7 @@ fn paragraph(difference: Difference, outcomes: [Outcome]) -> Text {
   proved require is_faithful(outcomes), is_real(difference, outcomes)
 
   person = difference.notice.person
-  var rows: List<List<Text>> = [["line", "event", "older", "indexed"]]
+  var rows: List<EventRow> = [["line", "event", "older", "indexed"]]
   for at in difference.events {
     outcome = outcomes[at]
     rows.push([
@@ -92,7 +92,7 @@ fn paragraph(difference: Difference, outcomes: [Outcome]) -> Text {
 
   heading = "line {outcomes[difference.at].step.line.number}: {difference.side.name} notice"
   body = "The indexed matcher {reason_for(difference, outcomes).words(person)}.\n"
-    + unicode.format_table(rows, [:right])
+    + display.event_table(rows)
 
   "{heading}: {difference.notice.summary()}\n" + body.lines().map(line => "  {line}\n").join("")
 }

@@ -1,11 +1,11 @@
 // The command line. This is the only module that reads files or prints.
 import cli
 import io
-import printf
 import system
 import ./audit
 import ./audit_report
 import ./comparison
+import ./display
 import ./explain
 import ./history
 import ./invent { Count, World }
@@ -75,7 +75,7 @@ fn read_history(file: cli.FileOrDash) -> Steps {
 }
 
 // A history can hold anything, and most lines quote from one.
-fn print(line: Str) { Console.print(printf.replace_control_chars(line)) }
+fn print(line: Str) { Console.print(display.safe(line)) }
 
 fn Invention.lines(self) -> List<history.Line> {
   invent.history(@seed, World { events: @events, people: @people, areas: @areas })
