@@ -34,7 +34,7 @@ test "a bad line is refused with its number and what to write" {
   expect problem_in("save s1 ann 5 Oak") == "1: 5 isn't a price range, such as 200000-250000"
   expect problem_in("save s1 ann 5-4 Oak") == "1: the range 5-4 ends below its start"
 
-  price = each("-1", "250,000", "9223372036854775808")
+  price = each("-1", "250,000", "9223372036854775808k")
   expect problem_in("reprice L1 {price}")
     == "1: {price} isn't a price: write digits alone, as in 250000"
 }

@@ -515,6 +515,22 @@ test "an audit counts findings and people, with commas" with scenarios {
   })
 }
 
+test "a price that's too large is called that, wherever it is" with scenarios {
+  price = "9223372036854775808"
+  problem = "{price} is too large: the highest price is 9223372036854775807"
+  line = each(
+    "list L1 {price} 14 Elm St, Oakfield",
+    "reprice L1 {price}",
+    "save s2 bo {price}- Oakfield",
+    "save s2 bo 5-{price} Oakfield",
+  )
+  with_tool(() => {
+    expect run_command("notices -", input: "save s1 ann -9223372036854775807 Oakfield\n{line}\n")
+      == refusal("line 2: {problem}")
+    expect run_audit(may, "line 3: ann, new home at {price}") == refusal("log line 1: {problem}")
+  })
+}
+
 test "a bad log is refused with its own line's number" with scenarios {
   text = """
     save s1 ann 200000-320000 Oakfield

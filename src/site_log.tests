@@ -71,7 +71,7 @@ test "a bad kind or price is refused, and so is text that a history couldn't hav
     == "2: text follows a carriage return: end each line with a line feed"
   expect problem_in(concat(["\n# ", [0xff]])) == "2: this isn't UTF-8 text"
 
-  price = each("-1", "250,000", "9223372036854775808")
+  price = each("-1", "250,000", "9223372036854775808k")
   expect problem_in("line 4: ann, price cut at {price}")
     == "1: {price} isn't a price: write digits alone, as in 250000"
 }
