@@ -39,6 +39,20 @@ test "a bad line is refused with its number and what to write" {
     == "1: {price} isn't a price: write digits alone, as in 250000"
 }
 
+test "digits alone are a price up to the highest, and too large after it" (
+  zeros: u8,
+  start: Price,
+  digits: [u8],
+) {
+  highest = "9223372036854775807"
+  number = "{start}" + digits.map(digit => "{digit % 10}").join("")
+  word = "0".repeat(zeros) + number
+  bare = number.trim_start_chars("0")
+  fits = (bare.size, bare) <= (highest.size, highest)
+  expect problem_in("reprice L1 {word}")
+    == if fits { "none" } else { "1: {word} is too large: the highest price is {highest}" }
+}
+
 test "any text is read or refused, without a panic" (verb: u8, rest: Text) {
   _ = problem_in(["", "save ", "list ", "reprice "][verb % 4] + rest)
 }
