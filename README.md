@@ -135,9 +135,9 @@ skipped.
     reprice LISTING PRICE
     withdraw LISTING
 
-Ids and people are one word each, and prices are whole numbers. A range includes both ends, and
-either may be left out. An address has its area after its last comma. NOTES.md has the finer points
-of what counts as news.
+Ids and people are one word each, and prices are whole numbers up to 9223372036854775807. A range
+includes both ends, and either may be left out. An address has its area after its last comma.
+NOTES.md has the finer points of what counts as news.
 
 A history with no events is refused, even if it has comments or blank lines. So is an `--events`
 below 1.

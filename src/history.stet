@@ -96,8 +96,12 @@ table expected_form(verb: Str) -> Str {
 }
 
 pub fn parse_price(word: Str) -> Price {
+  if word.is_empty() or not word.bytes.all(byte => byte.is_digit()) {
+    fail Malformed { problem: "{word} isn't a price: write digits alone, as in 250000" }
+  }
+
   word.parse_digits(10)
-    else fail Malformed { problem: "{word} isn't a price: write digits alone, as in 250000" }
+    else fail Malformed { problem: "{word} is too large: the highest price is {Int.max_value()}" }
 }
 
 // Either end of a range may be left out.
