@@ -1,11 +1,5 @@
 # Notes
 
-## Open question
-- Should a rise into my range reach me if I've already been told that price or a lower one? Say Ann
-  wants 280000-320000 and hears of a home at 300000, which is cut to 250000 and then put up to
-  310000. The ticket for price rises makes no exception for her, but it doesn't lift rule 3 either.
-  Rule 3 is kept, so she hears nothing. She would hear of a rise to 290000.
-
 ## Rules that must always hold
 1. I get at most one notice per change, however many of my searches match.
 2. I don't hear about a home that's relisted at the same price, if its addresses differ only in the
@@ -35,7 +29,8 @@
   range to inside it. It's judged against that listing's own previous price.
 - Each search is judged alone, so a rise that enters one of my ranges is news to me even if the home
   already fitted another.
-- A rise's notice follows rule 3 like any other, and its price counts as told.
+- A rise's notice follows rule 3 like any other, and its price counts as told. So a rise into my
+  range is silent if I've been told that price or a lower one.
 - In an audit, a notice at a rise that enters none of that person's ranges is `not news`, and never
   `no search`.
 - A relisting at another price is judged like a cut: it's news to those who were never told about

@@ -916,6 +916,29 @@ test "a rise reaches just the saved ranges that it enters, in its area" with sce
   })
 }
 
+test "a rise into a range is silent to someone who was told that price or less" with scenarios {
+  text = """
+    save s1 ann 280000-320000 Oakfield
+    list L1 290000 14 Elm St, Oakfield
+    reprice L1 270000
+    reprice L1 300000
+    reprice L1 270000
+    reprice L1 290000
+    reprice L1 270000
+    reprice L1 285000
+
+    """
+  expected = """
+    line 2: ann, new home at 290000
+    line 8: ann, price rise at 285000
+
+    """
+  command = each("notices -", "notices - --older")
+  with_tool(() => {
+    expect run_command(command, input: text) == CommandResult { stdout: expected }
+  })
+}
+
 test "a rise starts from its own listing's price" with scenarios {
   text = """
     list L1 250000 14 Elm St, Oakfield
