@@ -153,6 +153,18 @@ A history with a bad line is refused, with that line's number. That includes the
   line, even in a comment. A line ends in a line feed, with or without a carriage return before it,
   and only line feeds count in line numbers.
 
+Other slips have the shape of a good line, so they're **misread with no warning**:
+- **A listing with no price.** `list L1 14 Elm St, Oakfield` is sent at 14. Whoever is told that
+  never hears the real price, since it's higher.
+- **A space inside a price.** `list L1 300 000 14 Elm St, Oakfield` is sent at 300, and
+  `save s1 ann -320 000 Oakfield` is a search up to 320 in the area "000 Oakfield".
+- **A postcode after the area.** `14 Elm St, Oakfield, OX1 2AB` is in the area "OX1 2AB", and
+  `14 Elm St, Oakfield OX1 2AB` isn't in Oakfield either.
+- **A file that's cut short.** If it ends at `reprice L1 29`, that's a cut to 29. Nothing shows that
+  later lines are missing.
+- **A soft hyphen** (U+00AD), which can't be seen and parts a word. Inside "Oakfield" it makes
+  another area, and inside "Elm" another home.
+
 ## Address matching
 Two addresses are one home, and two names are one area, if they differ only in:
 - Case, in any alphabet. A name matches its upper case as Unicode 17 gives it, even where a letter's
@@ -252,7 +264,9 @@ On 200,000 invented events with 20,000 people in 500 areas, `notices` took 2 s a
 history is held in memory, and a comparison takes about as long as the older matcher does.
 
 An audit of those 200,000 events and their 584,000 notices took 2 s and 330 MB, and ten times as
-many took 21 s and 3.2 GB. With the 200,000 events crowded into 3 areas, it took 6 to 9 s.
+many took 21 s and 3.2 GB. With 200,000 events for just 12 people in 3 areas, it took 6 to 9 s.
+Its time and memory grow with the number of notices, and 20,000 people in 3 areas get 91 million of
+those, which would need an estimated 22 GB.
 
 ## The code
 older/ is the Go module, which src/older.go and src/addresses.go connect to the command. For the

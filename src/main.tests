@@ -288,6 +288,28 @@ test "an area may still begin with a number" with scenarios {
   })
 }
 
+test "the slips that README.md warns of are read as it says" with scenarios {
+  first = "line 2: ann, new home at"
+  listing = "list L1 300000 14 Elm St, Oakfield"
+  (slip, sent) = each(
+    ("list L1 14 Elm St, Oakfield\nreprice L1 290000", "{first} 14\n"),
+    ("list L1 300 000 14 Elm St, Oakfield", "{first} 300\n"),
+    ("save s2 bo -320 000 Oak\nlist L1 320 1 Elm St, 000 Oak", "line 3: bo, new home at 320\n"),
+    ("{listing}, OX1 2AB", ""),
+    ("{listing} OX1 2AB", ""),
+    ("{listing}\nreprice L1 29", "{first} 300000\nline 3: ann, price cut at 29\n"),
+    ("list L1 300000 14 Elm St, Oak\u{ad}field", ""),
+    (
+      "{listing}\nlist L2 300000 14 El\u{ad}m St, Oakfield",
+      "{first} 300000\nline 3: ann, new home at 300000\n",
+    ),
+  )
+  with_tool(() => {
+    expect run_command("notices -", input: "save s1 ann -320000 Oakfield\n{slip}")
+      == CommandResult { stdout: sent }
+  })
+}
+
 test "lines that end in a carriage return alone are refused" with scenarios {
   search = "save s1 ann 200000-320000 Oakfield"
   listing = "list L1 300000 14 Elm Street, Oakfield"
