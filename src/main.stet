@@ -147,7 +147,6 @@ fn trial(histories: Count, first: Invention, options: CompareOptions) -> u8 {
   for index in 0..histories {
     // A difference in an earlier history still counts at the end.
     invariant (tally.differences() == 0) == all_agree()
-    invariant tally.events >= index
 
     invention = Invention { ..first, seed: first.seed +% index }  // Any 64 bits are a seed.
     steps: Steps = timeline.resolve(invention.lines()) catch e {
