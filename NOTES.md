@@ -8,7 +8,7 @@
 4. I never miss news about a home that fits one of my saved searches.
 5. I never hear about a home that fits none of my saved searches.
 6. The comparison never hides a missing or extra notice, and never makes one up.
-7. A history with one of the three slips that README.md says are refused is refused with a line's
+7. A history with one of the three slips in README.md's list of bad lines is refused with a line's
    number, and never ends in "The matchers agree".
 8. Whatever `invent` prints is accepted as a history.
 9. An audit never hides a difference or makes one up, and counts each finding under exactly one

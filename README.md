@@ -122,8 +122,8 @@ only the log has it, and extra if only the indexed matcher does.
 
 If the log starts late, `--from N` audits and counts only the events from line N of the history on.
 People are taken to have been told what the indexed matcher sent before then. The log's lines for
-those events are checked and then ignored, and the report has `?` for them. N is refused if no event is
-on that line or after it.
+those events are checked and then ignored, and the report has `?` for them. N is refused if no event
+is on that line or after it.
 
 ## Histories
 A history has one event on each line, oldest first. Blank lines and lines that begin with # are
@@ -244,7 +244,8 @@ has one is checked on every run.
 - That the two matchers agree when no fault is planted.
 - The index's speed.
 - Reading the command line and a history's text, which includes refusing the three slips, and that
-  nothing is printed before a refusal. So is that `notices` refuses a history with no events.
+  nothing is printed before a refusal.
+- That `notices` refuses a history with no events.
 - Everything that's printed: the lines of `notices`, a report's words, its older and indexed
   columns, and the table of totals.
 - That a report explains the earliest differences, and each of them once.
