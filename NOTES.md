@@ -2,13 +2,16 @@
 
 ## Rules that must always hold
 1. I get at most one notice per change, however many of my searches match.
-2. I don't hear about a home that's relisted at the same price, if its addresses differ only in the
-   ways that README.md says are matched.
-3. Once I've been told about a home, I hear again only at a price below the lowest I was told.
+2. I don't hear about a home that's relisted at the same price, even if I never heard of it before,
+   so long as its addresses differ only in the ways that README.md says are matched. A withdrawn
+   listing's price is the same price until the home has a new one, which is when one of its listings
+   changes price, or it's listed at another price.
+3. Once I've been told about a home, I hear again only at a price below the lowest I was told. That
+   lasts for good, even if the home is withdrawn or I drop the search.
 4. I never miss news about a home that fits one of my saved searches.
 5. I never hear about a home that fits none of my saved searches.
 6. The comparison never hides a missing or extra notice, and never makes one up.
-7. A history with one of the three slips in README.md's list of bad lines is refused with a line's
+7. A history with one of the three slips that README.md says are refused is refused with a line's
    number, and never ends in "The matchers agree".
 8. Whatever `invent` prints is accepted as a history.
 9. An audit never hides a difference or makes one up, and counts each finding under exactly one
@@ -16,49 +19,32 @@
 10. A knock-on always follows an earlier finding for the same person and home.
 11. What `notices` prints passes its history's audit, unless a name has control characters.
     Those include direction marks, U+2028 and U+2029.
-12. A rise that enters none of my ranges sends me nothing.
+12. A rise that enters none of my ranges sends me nothing. Each range is judged alone, so one that
+    enters a range is news even if the home already fitted another. Its notice follows rule 3, and
+    its price counts as told.
 13. With no fault planted, the two matchers agree.
 14. I'm never told that the matchers or a log agree when no event was checked.
 15. A street or an area always matches its own upper case, as Unicode gives it.
 
 ## Other rules
-- A relisting at the same price is news to nobody, even to someone who never heard of the home.
-- A withdrawn listing's price is the same price until the home has a new one. It has a new one when
-  one of its listings changes price, or it's listed at another price.
-- A rise is news to those whose range it enters: it takes a listing from below the bottom of that
-  range to inside it. It's judged against that listing's own previous price.
-- Each search is judged alone, so a rise that enters one of my ranges is news to me even if the home
-  already fitted another.
-- A rise's notice follows rule 3 like any other, and its price counts as told. So a rise into my
-  range is silent if I've been told that price or a lower one.
-- In an audit, a notice at a rise that enters none of that person's ranges is `not news`, and never
-  `no search`.
-- A relisting at another price is judged like a cut: it's news to those who were never told about
-  the home, and to those who were only told higher prices.
-- A cut is a price below that listing's own previous price. It's news to someone who was never told.
-- What a person was told is kept for good, even if the home is withdrawn or they drop the search.
+- A cut is a price below that listing's own previous price.
 - Saving a search sends nothing about the homes that are already listed.
 - A home can have several listings at once. Each one after its first counts as a relisting.
 - An id can be used again once its search is dropped or its listing is withdrawn.
-- A history with a bad line, an unreadable address or an impossible event is refused whole, with
-  that line's number, before anything else is printed. The first malformed line is the one that's
-  reported, even if an unreadable address or an impossible event comes before it.
+- People's names and ids have to match exactly.
+- A bad history is refused whole, before anything else is printed. Its first malformed line is the
+  one that's reported, even if an unreadable address or an impossible event comes before it.
+- A line of a history or a log that isn't UTF-8 is malformed, even if it's a comment.
 - Any Unicode space parts an area's words, so `200000- 320000 Oakfield` is refused even if it has a
   no-break space before Oakfield.
 - White space after a carriage return is whatever a blank line may hold, such as a no-break space.
   Every kind of line is read as if that ending weren't there.
-- People's names and ids have to match exactly.
-- The address matching keeps the limits that README.md gives, because the spellings that it joins on
-  purpose are far more common than the homes that it confuses.
-- The older matcher has no bugs unless one is planted, so any other difference is a real finding.
-- If output can't be written, the command says so. Its exit code is still 1 if the matchers differ
-  or an audit has a finding, and is otherwise 101. A closed pipe ends it quietly with 141.
+- In a log's line, only the last comma ends the name, so a name can have commas of its own.
 - A notice whose kind or price differs between the matchers, or between a log and the indexed
   matcher, is both missing and extra.
 - A notice that's logged at a withdrawal tells its price about that home. One at a save or a drop
   tells nothing. Each of several notices at one event tells its own price.
-- A notice that was owed isn't a finding if neither the log nor the indexed matcher has it.
-- In a log's line, only the last comma ends the name, so a name can have commas of its own.
-- A line of a history or a log that isn't UTF-8 is malformed, even if it's a comment.
 - An audit refuses two dashes before it reads anything. Then it refuses a bad or empty history, then
   a bad log, and last a `--from` that's past the last event.
+- If output can't be written, the command says so. Its exit code is still 1 if the matchers differ
+  or an audit has a finding.
