@@ -1,15 +1,32 @@
 // These tests run the real main on a simulated machine.
-import unicode
 import server/scenarios { CommandResult, run_command }
 
-const elm_street: Str = embed "../examples/elm-street.txt"
+pub const elm_street: Str = embed "../examples/elm-street.txt"
 const elm_street_sent: Str = embed "../examples/elm-street-sent.txt"
 
-fn with_tool(scene: fn()) {
+// A short history for the tests of an audit.
+pub const may = """
+  save s1 ann 200000-320000 Oakfield
+  save s2 bo 250000-290000 Oakfield
+  list L1 300000 14 Elm St, Oakfield
+  reprice L1 290000
+  reprice L1 310000
+  reprice L1 295000
+
+  """
+
+// Runs a scene on a machine that has the program, and the example history in a file called elm.
+pub fn with_tool(scene: fn()) {
   scenarios.run(main, autostart: false, files: [("elm", elm_street)], scene)
 }
 
-fn refusal(message: Str) -> CommandResult {
+pub fn run_audit(history_text: Str, log: Str, options: Str = "") -> CommandResult {
+  scenarios.write_file("history", history_text)
+  scenarios.write_file("log", log)
+  run_command("audit history log {options}")
+}
+
+pub fn refusal(message: Str) -> CommandResult {
   CommandResult { exit_code: 2, stderr: "homes: {message}\n" }
 }
 
@@ -24,23 +41,6 @@ test "the example's notices" with scenarios {
   with_tool(() => {
     expect run_command("notices elm") == CommandResult { stdout: expected }
     expect run_command("notices elm --older") == CommandResult { stdout: expected }
-  })
-}
-
-test "a history's control characters don't reach the terminal" with scenarios {
-  with_tool(() => {
-    expect run_command("notices -", input: "save s a\u{1b} - Oak\nlist L 5 1 Elm St, Oak")
-      == CommandResult { stdout: "line 2: a\u{fffd}, new home at 5\n" }
-  })
-}
-
-test "a history that can't be read is refused, before any notice" with scenarios {
-  with_tool(() => {
-    expect run_command("notices gone") == refusal(`"gone": no such file or folder`)
-    expect run_command("notices -", input: [0xff]) == refusal("line 1: this isn't UTF-8 text")
-    expect run_command("notices -", input: "\ndrop") == refusal("line 2: expected drop SEARCH")
-    expect run_command("notices -", input: "{elm_street}withdraw L1")
-      == refusal("line 18: L1 isn't listed")
   })
 }
 
@@ -178,185 +178,12 @@ test "a trial differs if any history does, and explains up to --show of them all
   })
 }
 
-test "a comparison of a bad history prints nothing but the line" with scenarios {
-  with_tool(() => {
-    expect run_command("compare - --fault eager", input: "{elm_street}list L9 5 nowhere")
-      == refusal("line 18: an address ends with a comma and its area")
-  })
-}
-
-// Runs any one of the commands that read a history.
-fn run_on(text: [u8]) -> CommandResult {
-  run_command(each("notices -", "notices - --older", "compare -", "audit - elm"), input: text)
-}
-
-test "a history with no events is refused" with scenarios {
-  text = each("", "# Exported in May\n\n", "\u{feff}", " \r\n\u{a0}")
-  with_tool(() => { expect run_on(text) == refusal("the history has no events") })
-}
-
 test "an invented history needs an event" with scenarios {
   command = each("invent", "trial")
   with_tool(() => {
     expect run_command("{command} --events 0")
       == refusal("--events must be at least 1, and not too large (see --help)")
     expect run_command("{command} --events 1").exit_code == 0
-  })
-}
-
-test "a line that isn't UTF-8 is refused with its number, even if it's a comment" with scenarios {
-  latin_1 = concat([each("list L1 300000 1 Caf", "# Caf"), [0xe9], " Row, Oakfield\n"])
-  with_tool(() => {
-    expect run_on(concat(["save s1 ann - Oakfield\n", latin_1]))
-      == refusal("line 2: this isn't UTF-8 text")
-  })
-}
-
-type Row = comment([u8]) | search(name: [u8]) | bad_drop([u8])
-
-// Returns the line, with the drawn bytes as part of one word.
-fn Row.line(self, number: Int) -> List<u8> {
-  (before, bytes, after) = match self {
-    :comment(bytes) => ("# ", bytes, "")
-    :search(name) => ("save s{number} a", name, " - Oak")
-    :bad_drop(bytes) => ("drop s1 s", bytes, "")
-  }
-
-  concat([before, bytes.filter(byte => not byte.is_space()), after, "\n"])
-}
-
-test "whatever its bytes, a history is refused at its first malformed line, or read" (rows: [Row])
-    with scenarios {
-  var text = copy "save s1 ann - Oak\n".bytes, problems = List<Text>()
-  for at, row in rows {
-    number = at + 2
-    line = row.line(number)
-    text.extend(line)
-    if line.utf8() is none { problems.push("line {number}: this isn't UTF-8 text") }
-    if row is :bad_drop(_) { problems.push("line {number}: expected drop SEARCH") }
-  }
-
-  expected = if problems is [first, ..] { refusal(first) } else { CommandResult {} }
-  with_tool(() => { expect run_command("notices -", input: text) == expected })
-}
-
-test "a comment after an event is refused" with scenarios {
-  (search, listing) =
-    ("save s1 ann 200000-320000 Oakfield", "list L1 300000 14 Elm Street, Oakfield")
-  problem = "an area can't have a #: put a comment on a line of its own"
-  with_tool(() => {
-    expect run_on("# Ann's searches\n{search} # near the school\n{listing}\n")
-      == refusal("line 2: {problem}")
-    expect run_on("{search}\n{listing}\nlist L2 250000 9 Mill Lane, Oakfield#cheap\n")
-      == refusal("line 3: {problem}")
-  })
-}
-
-test "a space after a range's hyphen is refused" with scenarios {
-  text = """
-    save s1 bo -320000 Oakfield
-    save s2 ann 200000- 320000 Oakfield
-    list L1 300000 14 Elm Street, Oakfield
-
-    """
-  advice = "write 200000-320000, or 320000-Oakfield if that's the area"
-  with_tool(() => {
-    expect run_on(text) == refusal("line 2: the range 200000- 320000 has a space in it: {advice}")
-  })
-}
-
-test "an area may still begin with a number" with scenarios {
-  text = """
-    save s1 ann 200000- 75015
-    save s2 bo 200000-400000 29 Palms
-    save s3 cy 200000- 29-Palms
-    save s4 dee - 7th Ward
-    list L1 300000 3 Rue Blomet, 75015
-    list L2 350000 8 Mesa Dr, 29 Palms
-    list L3 150000 2 Oak St, 7th Ward
-
-    """
-  expected = """
-    line 5: ann, new home at 300000
-    line 6: bo, new home at 350000
-    line 6: cy, new home at 350000
-    line 7: dee, new home at 150000
-
-    """
-  with_tool(() => {
-    expect run_command("notices -", input: text) == CommandResult { stdout: expected }
-  })
-}
-
-test "the slips that README.md warns of are read as it says" with scenarios {
-  first = "line 2: ann, new home at"
-  listing = "list L1 300000 14 Elm St, Oakfield"
-  (slip, sent) = each(
-    ("list L1 14 Elm St, Oakfield\nreprice L1 290000", "{first} 14\n"),
-    ("list L1 300 000 14 Elm St, Oakfield", "{first} 300\n"),
-    ("save s2 bo -320 000 Oak\nlist L1 320 1 Elm St, 000 Oak", "line 3: bo, new home at 320\n"),
-    ("{listing}, OX1 2AB", ""),
-    ("{listing} OX1 2AB", ""),
-    ("{listing}\nreprice L1 29", "{first} 300000\nline 3: ann, price cut at 29\n"),
-    ("list L1 300000 14 Elm St, Oak\u{ad}field", ""),
-    (
-      "{listing}\nlist L2 300000 14 El\u{ad}m St, Oakfield",
-      "{first} 300000\nline 3: ann, new home at 300000\n",
-    ),
-  )
-  with_tool(() => {
-    expect run_command("notices -", input: "save s1 ann -320000 Oakfield\n{slip}")
-      == CommandResult { stdout: sent }
-  })
-}
-
-test "lines that end in a carriage return alone are refused" with scenarios {
-  search = "save s1 ann 200000-320000 Oakfield"
-  listing = "list L1 300000 14 Elm Street, Oakfield"
-  problem = "text follows a carriage return: end each line with a line feed"
-  with_tool(() => {
-    expect run_on("# May\r{search}\r{listing}\r") == refusal("line 1: {problem}")
-    expect run_on("{search}\r\n{listing}\rreprice L1 290000\r\n") == refusal("line 2: {problem}")
-  })
-}
-
-test "a carriage return before white space, and a # before the area, are read" with scenarios {
-  text = "save s1 ann 200000-320000 Oakfield\r\n"
-    + "  # two flats, #12 and #13\r\n"
-    + "list L1 300000 14 Elm St #12, Oakfield\r\n"
-    + "list L2 300000 14 Elm St # 13, Oakfield\r \r\n"
-    + "reprice L1 290000\r"
-  expected = """
-    line 3: ann, new home at 300000
-    line 4: ann, new home at 300000
-    line 5: ann, price cut at 290000
-
-    """
-  with_tool(() => {
-    expect run_command("notices -", input: text) == CommandResult { stdout: expected }
-  })
-}
-
-test "every kind of line may end in a carriage return and a no-break space" with scenarios {
-  text = """
-    save s1 ann -320000 Oakfield
-    list L1 300000 14 Elm St, Oakfield
-    reprice L1 290000
-    withdraw L1
-    list L1 280000 14 Elm Street, Oakfield
-    drop s1
-    reprice L1 270000
-
-    """
-  expected = """
-    line 2: ann, new home at 300000
-    line 3: ann, price cut at 290000
-    line 5: ann, relisting at 280000
-
-    """
-  with_tool(() => {
-    expect run_command("notices -", input: text.replace("\n", "\r\u{a0}\n"))
-      == CommandResult { stdout: expected }
   })
 }
 
@@ -386,22 +213,6 @@ test "a name matches its own capitals, where one of them is several characters" 
   })
 }
 
-const may = """
-  save s1 ann 200000-320000 Oakfield
-  save s2 bo 250000-290000 Oakfield
-  list L1 300000 14 Elm St, Oakfield
-  reprice L1 290000
-  reprice L1 310000
-  reprice L1 295000
-
-  """
-
-fn run_audit(history_text: Str, log: Str, options: Str = "") -> CommandResult {
-  scenarios.write_file("history", history_text)
-  scenarios.write_file("log", log)
-  run_command("audit history log {options}")
-}
-
 test "a log that agrees gets just the totals" with scenarios {
   log = "# Sent in May\r\nline 4: bo, price cut at 290000\r\n\r\n"
     + "  line  4:\tann, price cut at 290000\r\nline 3: ann, new home at 300000"
@@ -418,99 +229,6 @@ test "a log that agrees gets just the totals" with scenarios {
     expect run_audit(may, log) == CommandResult { stdout: expected }
     expect run_command("audit history -", input: log) == CommandResult { stdout: expected }
     expect run_command("audit - log", input: may) == CommandResult { stdout: expected }
-  })
-}
-
-test "an audit's log may be empty, but its history needs an event" with scenarios {
-  with_tool(() => {
-    expect run_audit("save s1 ann - Oak", "").stdout.ends_with("The log agrees over 1 event.\n")
-    scenarios.write_file("history.txt", "")
-    expect run_command("audit history.txt -") == refusal("the history has no events")
-  })
-}
-
-// This is from NOTES.md and Unicode's tables, and not from the code that prints.
-fn is_control(char: Char) -> Bool {
-  unicode.category(char) == :control
-    or char is '\u{2028}' | '\u{2029}'
-    or char is '\u{61c}' | '\u{200e}' | '\u{200f}' | '\u{202a}'..='\u{202e}'
-    or char is '\u{2066}'..='\u{2069}'
-}
-
-// Returns each character of one of Unicode's 17 planes that a name can have.
-fn name_chars(plane: Int) -> List<Char> {
-  var chars = List<Char>()
-  for code in plane * 0x10000..(plane + 1) * 0x10000 {
-    char = Char.of(u32(code)) else continue
-    if char is not ' ' | '\t' | '\n' | '\r' | '\u{c}' { chars.push(char) }
-  }
-
-  chars
-}
-
-test "every character of a name but a control is printed as written" with scenarios {
-  var name = ""
-  for char in name_chars(each(0..17)) {
-    if not is_control(char) { name.push_char(char) }
-  }
-
-  text = "save s {name} 0-5 Oak\nlist L 5 1 Elm St, Oak\n"
-  with_tool(() => {
-    sent = run_command("notices -", input: text).stdout
-    expect run_audit(text, sent).exit_code == 0
-    expect sent == "line 2: {name}, new home at 5\n"
-
-    // A report has the name in its heading and its table, and a comparison's in its reason too.
-    expect run_audit(text, "").stdout.count(name) == 2
-    expect run_command("compare history --fault strict").stdout.count(name) == 3
-  })
-}
-
-test "no control character of a name is printed" with scenarios {
-  controls = name_chars(0).filter(is_control).map(char => "{char}")
-  text = "save s {controls.join("")} 0-5 Oak\nlist L 5 1 Elm St, Oak\n"
-  with_tool(() => {
-    expect run_command("notices -", input: text).stdout
-      == "line 2: {"\u{fffd}".repeat(controls.size)}, new home at 5\n"
-    reports = run_audit(text, "").stdout + run_command("compare history --fault strict").stdout
-    expect not controls.any(control => reports.contains(control))
-  })
-}
-
-test "what notices prints passes its history's audit" (seed: Int, name: Text) with scenarios {
-  people = name.words().list() + ["a,b", "a,", ",", "#a", "at", "\u{a0}", "\u{feff}", "Zoë"]
-  var text = ""
-  for at, person in people {
-    if not person.char_list().any(is_control) { text.add("save x{at} {person} - Oakfield\n") }
-  }
-
-  for line in invent.history(seed, World { events: 60, people: 3, areas: 2 }) {
-    text.add("{line.event.line()}\n")
-  }
-
-  with_tool(() => {
-    printed = run_command("notices -", input: text)
-    expect printed.exit_code == 0 and run_audit(text, printed.stdout).exit_code == 0
-  })
-}
-
-test "a name with a private-use character is printed as written" with scenarios {
-  text = """
-    save s1 ann\u{10fe80} - Oakfield
-    list L1 300000 14 Elm St, Oakfield
-    drop s1
-    save s2 bo\u{10feff} - Oakfield
-    reprice L1 290000
-
-    """
-  sent = """
-    line 2: ann\u{10fe80}, new home at 300000
-    line 5: bo\u{10feff}, price cut at 290000
-
-    """
-  with_tool(() => {
-    expect run_command("notices -", input: text) == CommandResult { stdout: sent }
-    expect run_audit(text, sent).exit_code == 0
   })
 }
 
@@ -534,56 +252,6 @@ test "an audit counts findings and people, with commas" with scenarios {
     """
   with_tool(() => {
     expect run_audit(may, log, "--show 0") == CommandResult { exit_code: 1, stdout: expected }
-  })
-}
-
-test "a price that's too large is called that, wherever it is" with scenarios {
-  price = "9223372036854775808"
-  problem = "{price} is too large: the highest price is 9223372036854775807"
-  line = each(
-    "list L1 {price} 14 Elm St, Oakfield",
-    "reprice L1 {price}",
-    "save s2 bo {price}- Oakfield",
-    "save s2 bo 5-{price} Oakfield",
-  )
-  with_tool(() => {
-    expect run_command("notices -", input: "save s1 ann -9223372036854775807 Oakfield\n{line}\n")
-      == refusal("line 2: {problem}")
-    expect run_audit(may, "line 3: ann, new home at {price}") == refusal("log line 1: {problem}")
-  })
-}
-
-test "a bad log is refused with its own line's number" with scenarios {
-  text = """
-    save s1 ann 200000-320000 Oakfield
-    list L1 300000 14 Elm St, Oakfield
-    reprice L1 290000
-    reprice L1 280000
-
-    """
-  no_event = """
-    line 3: ann, new home at 300000
-
-    line 1: ann, new home at 300000
-    line 4: ann, bargain at 290000
-
-    """
-  comment = "line 2: ann, new home at 300000\nline 3: ann, price cut at 290000 # bounced\n"
-  with_tool(() => {
-    expect run_audit("# May\n{text}", no_event)
-      == refusal("log line 3: the history has no event on line 1")
-    expect run_audit(text, comment)
-      == refusal("log line 2: expected line NUMBER: PERSON, KIND at PRICE")
-    expect run_command("audit elm gone") == refusal(`"gone": no such file or folder`)
-  })
-}
-
-test "two dashes are refused, and a bad history is refused before its log" with scenarios {
-  with_tool(() => {
-    expect run_command("audit - -", input: may)
-      == refusal("the history and the log can't both be standard input")
-    expect run_audit("{may}drop s3", "nonsense") == refusal("line 7: s3 isn't saved")
-    expect run_command("audit history gone") == refusal("line 7: s3 isn't saved")
   })
 }
 
