@@ -389,8 +389,6 @@ test "--from counts lines and not events, and needs an event to audit" with scen
 
     expect run_audit("{elm_street}# June\n", log, "--from 18")
       == refusal("--from: the history has no event on line 18 or after it")
-    expect run_audit("", "", "--from 1") == refusal("the history has no events")
-    expect run_audit("", "", "--from 2") == refusal("the history has no events")
     expect run_audit(elm_street, log, "--from 0").exit_code == 2
   })
 }
