@@ -1,11 +1,37 @@
 // The two commands that invent histories, `invent` and `trial`.
-import server/scenarios { run_command }
+import server/scenarios { CommandResult, run_command }
 import ../main { refusal, with_tool }
 import ../older { Fault }
 
 // Returns the numbers in a report's table of totals, row by row.
 fn totals(report: Str) -> List<Int> {
   report.words().filter_map(word => word.to_int()).first_items(16)
+}
+
+test "a seed always gives the same history" with scenarios {
+  expected = """
+    list L1 450000 1 Elm St., OAKFIELD
+    save s2 ann 320000-470000 Oakfield
+    reprice L1 440000
+    save s3 ann 300000-340000 Oakfield
+    save s4 bo 120000-140000 Oakfield
+    withdraw L1
+    list L5 390000 1 Elm St., Flat 1, Oakfield
+    reprice L5 400000
+    save s6 bo 310000-400000 Oakfield
+    withdraw L5
+    save s7 bo 130000-220000 Oakfield
+    list L8 490000 Apt. 2 1 Elm Street, Oakfield
+    save s9 bo 260000-360000 Oakfield
+    list L10 240000 1 Elm Road, Oakfield
+    reprice L8 490000
+    save s11 ann 140000-160000 Oakfield
+
+    """
+  with_tool(() => {
+    expect run_command("invent --seed 7 --events 16 --people 2 --areas 1")
+      == CommandResult { stdout: expected }
+  })
 }
 
 test "an invented history can be piped to either matcher" with scenarios {
@@ -33,6 +59,23 @@ test "a trial adds up its histories" with scenarios {
   with_tool(() => {
     result = run_command("trial --histories 3 --events 100 --seed 9223372036854775807")
     expect result.exit_code == 0 and result.stdout.ends_with("agree over 300 events.\n")
+  })
+}
+
+test "a trial with --show 0 prints just its totals" with scenarios {
+  expected = """
+                older  indexed  missing  extra
+    new home       18       18        0      0
+    price cut      12       39        0     27
+    relisting       5       11        0      6
+    price rise      1        1        0      0
+    The matchers differ on 33 notices over 300 events.
+    Explained 0 of them. For more, raise --show.
+
+    """
+  with_tool(() => {
+    expect run_command("trial --histories 3 --seed 2 --events 100 --people 3 --fault once --show 0")
+      == CommandResult { exit_code: 1, stdout: expected }
   })
 }
 

@@ -144,3 +144,25 @@ test "a rise starts from its own listing's price" with scenarios {
     expect run_command(command, input: text) == CommandResult { stdout: expected }
   })
 }
+
+test "a rise from 0 enters a range that starts at 1, and not one with no bottom" with scenarios {
+  text = """
+    list L1 0 14 Elm St, Oakfield
+    save s1 ann - Oakfield
+    save s2 bo 1-1 Oakfield
+    save s3 cy 9223372036854775807- Oakfield
+    reprice L1 1
+    reprice L1 9223372036854775807
+    reprice L1 0
+
+    """
+  expected = """
+    line 5: bo, price rise at 1
+    line 6: cy, price rise at 9223372036854775807
+    line 7: ann, price cut at 0
+
+    """
+  with_tool(() => {
+    expect run_command("notices -", input: text) == CommandResult { stdout: expected }
+  })
+}

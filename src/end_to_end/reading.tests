@@ -161,6 +161,57 @@ test "every kind of line may end in a carriage return and a no-break space" with
   })
 }
 
+test "a history and its log may each begin with a byte order mark" with scenarios {
+  text = "\u{feff}# May\r\nsave s1 ann 0-320000 Oakfield\r\nlist L1 300000 14 Elm St, Oakfield\r\n"
+    + "\r\nwithdraw L1\r\nlist L2 290000 14 Elm St, Oakfield"
+  log = "\u{feff}line 5: ann, price cut at 280000\r\n\r\nline 3: ann, new home at 300000\r\n"
+  expected = """
+    line 5: ann, not news
+      line  event                               log                  indexed
+         2  save s1 ann 0-320000 Oakfield       -                    -
+         3  list L1 300000 14 Elm St, Oakfield  new home at 300000   new home at 300000
+         5  withdraw L1                         price cut at 280000  -
+
+    line 6: ann, knock-on
+      line  event                               log                  indexed
+         2  save s1 ann 0-320000 Oakfield       -                    -
+         3  list L1 300000 14 Elm St, Oakfield  new home at 300000   new home at 300000
+         5  withdraw L1                         price cut at 280000  -
+         6  list L2 290000 14 Elm St, Oakfield  -                    relisting at 290000
+
+    cause     findings  people
+    knock-on         1       1
+    not news         1       1
+
+                log  indexed  missing  extra
+    new home      1        1        0      0
+    price cut     1        0        1      0
+    relisting     0        1        0      1
+    price rise    0        0        0      0
+    The log differs on 2 notices over 4 events.
+
+    """
+  with_tool(() => {
+    expect run_audit(text, log) == CommandResult { exit_code: 1, stdout: expected }
+  })
+}
+
+test "a byte order mark after the start of a log is part of its line" with scenarios {
+  text = """
+    save s1 ann 0-320000 Oakfield
+    list L1 300000 14 Elm St, Oakfield
+    withdraw L1
+    list L2 290000 14 Elm St, Oakfield
+
+    """
+  log = "\u{feff}# May\r\n\r\n\u{feff}line 2: ann, new home at 300000\r\n"
+  with_tool(() => {
+    scenarios.write_file("history", text)
+    expect run_command("audit history -", input: log)
+      == refusal("log line 3: expected line NUMBER: PERSON, KIND at PRICE")
+  })
+}
+
 // ---- Slips in a line ----
 
 test "a comment after an event is refused" with scenarios {
