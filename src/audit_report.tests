@@ -1,5 +1,5 @@
-// Checks an audit against a slow model, which is written from the ticket's words. It builds on the
-// model of the rules, and looks back over the whole log for each person at each event.
+// Checks an audit against a slow model, which is written from README.md and NOTES.md. It builds on
+// the model of the rules, and looks back over the whole log for each person at each event.
 import ./history
 import ./model { Amount, Model, Move, Person, Want }
 import ./site_log

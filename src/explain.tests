@@ -1,9 +1,9 @@
 import ./addresses { Home }
+import ./both_matchers { Played, play }
 import ./comparison { Split }
 import ./history { Line }
 import ./invent { World }
-import ./matcher { Matcher }
-import ./older { Fault, OlderMatcher }
+import ./older { Fault }
 import ./timeline
 
 const elm_street: Str = embed "../examples/elm-street.txt"
@@ -75,14 +75,6 @@ test "a reason gives the indexed matcher's past, where the older one's is differ
 }
 
 // A slow model of the report. It asks the matchers itself, and looks back over the whole history.
-data Played { step: timeline.Step, older: List<Notice>, indexed: List<Notice> }
-
-fn play(lines: List<Line>, fault: Fault) -> List<Played> {
-  var older = OlderMatcher.start(fault), indexed = Matcher.new()
-  timeline.resolve(lines).map(step => {
-    Played { step, older: older.apply(step.line.event), indexed: indexed.apply(step.action) }
-  })
-}
 
 fn home_in(played: Played) -> Home? {
   match played.step.action {

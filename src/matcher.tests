@@ -1,25 +1,16 @@
 // Each case runs through both matchers, since both have to follow the rules.
+import ./both_matchers
 import ./history
-import ./older { OlderMatcher }
-import ./timeline
 
 type Side = older | indexed
 
-fn notices_from(side: Side, lines: [Str]) -> List<Text> {
-  var older = OlderMatcher.start(none), indexed = Matcher.new(), all_sent = List<Text>()
-  for step in timeline.resolve(history.parse(lines.join("\n"))) {
-    sent = match side {
-      :older => older.apply(step.line.event)
-      :indexed => indexed.apply(step.action)
-    }
-
-    all_sent.extend(sent.map(notice => "{step.line.number}: {notice.summary()}").sorted())
-  }
-
-  all_sent
+fn heard(lines: [Str]) -> List<Text> {
+  side = each(Side.all)
+  both_matchers.play(history.parse(lines.join("\n"))).flat_map(played => {
+    sent = if side == :older { played.older } else { played.indexed }
+    sent.map(notice => "{played.step.line.number}: {notice.summary()}").sorted()
+  })
 }
-
-fn heard(lines: [Str]) -> List<Text> { notices_from(each(Side.all), lines) }
 
 test "several matching searches give one notice" {
   expect heard(["save a ann - Oak", "save b ann 5-9 OAK", "save c bo - Oak", "list L 7 1 Elm, Oak"])

@@ -1,9 +1,8 @@
 // Checks both matchers against a slow model, which is written from SPEC.md and NOTES.md. The model
 // knows which house is which without matching addresses, and shares no code with either matcher.
+import ./both_matchers
 import ./history
-import ./matcher { Matcher }
-import ./older { OlderMatcher }
-import ./timeline
+import ./notices { Notice }
 
 pub type Person = ann | bo
 pub type Area = oak | ash
@@ -98,6 +97,11 @@ fn Model.announce(edit self, house: House, kind: Str, price: Int, rose_from: Int
   @news_on[@lines.size] = news
 }
 
+// Writes a matcher's notices as the model writes its own.
+fn written(line: Int, sent: [Notice]) -> List<Text> {
+  sent.map(notice => "{line} {notice.person} {notice.kind.name} {notice.price}")
+}
+
 test "both matchers send just what the model sends" (first: [Want], rounds: [[Move; 6]]) {
   var model = Model {}
   for want in first { model.play(:want(want)) }
@@ -105,18 +109,9 @@ test "both matchers send just what the model sends" (first: [Want], rounds: [[Mo
     for move in round { model.play(move) }
   }
 
-  var older = OlderMatcher.start(none), indexed = Matcher.new()
-  var by_older = List<Text>(), by_indexed = List<Text>()
-  for step in timeline.resolve(history.parse(model.lines.join("\n"))) {
-    for notice in older.apply(step.line.event) {
-      by_older.push("{step.line.number} {notice.person} {notice.kind.name} {notice.price}")
-    }
-
-    for notice in indexed.apply(step.action) {
-      by_indexed.push("{step.line.number} {notice.person} {notice.kind.name} {notice.price}")
-    }
-  }
-
+  all_played = both_matchers.play(history.parse(model.lines.join("\n")))
+  by_older = all_played.flat_map(played => written(played.step.line.number, played.older))
+  by_indexed = all_played.flat_map(played => written(played.step.line.number, played.indexed))
   expect by_indexed.sorted() == model.notices.sorted()
   expect by_older.sorted() == model.notices.sorted()
 }
@@ -137,9 +132,7 @@ test "listing homes again at their own prices tells nobody" (rounds: [[Move; 6]]
 
   for (house, _), price in model.listed { lines.push("list L{lines.size} {price} {house.first}") }
 
-  var older = OlderMatcher.start(none), indexed = Matcher.new()
-  for at, step in timeline.resolve(history.parse(lines.join("\n"))) {
-    sent = (older.apply(step.line.event), indexed.apply(step.action))
-    if at >= start { expect sent.0.is_empty() and sent.1.is_empty() }
+  for played in both_matchers.play(history.parse(lines.join("\n")))[start..] {
+    expect played.older.is_empty() and played.indexed.is_empty()
   }
 }

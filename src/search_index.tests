@@ -2,14 +2,19 @@ fn search(id: Str, area: Str, low: Price, high: Price) -> Search {
   Search { id, person: id, area, low, high }
 }
 
-test "every small range is found at just the prices inside it" {
+// Returns an index of every range that starts below 20 and ends below 40, and its searches.
+fn small_ranges() -> (Index, List<Search>) {
   var index = Index.new(), searches = List<Search>()
   for low in 0..20 {
     for high in low..40 { searches.push(search("{low}-{high}", "oak", low, high)) }
   }
 
   for saved in searches { index.add(saved) }
+  (index, searches)
+}
 
+test "every small range is found at just the prices inside it" {
+  (index, searches) = small_ranges()
   for price in 0..45 {
     expected = searches.filter(saved => saved.low <= price <= saved.high).map(saved => saved.person)
     expect index.hunters("oak", price).sorted() == expected.sorted()
@@ -18,13 +23,7 @@ test "every small range is found at just the prices inside it" {
 }
 
 test "ranges that start too low are left out" {
-  var index = Index.new(), searches = List<Search>()
-  for low in 0..20 {
-    for high in low..40 { searches.push(search("{low}-{high}", "oak", low, high)) }
-  }
-
-  for saved in searches { index.add(saved) }
-
+  (index, searches) = small_ranges()
   for price in 0..45 {
     for min_low in 0..=price {
       expected = searches.filter(saved => min_low <= saved.low <= price <= saved.high)
