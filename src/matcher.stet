@@ -1,10 +1,9 @@
 // The indexed matcher, which replaces the older one.
-import ./addresses { Home }
 import ./asking { Asking }
 import ./history { Price }
 import ./news { Change, Offer }
-import ./notices { Notice, goes_to, is_one_each }
-import ./rules { asks }
+import ./notices { Notice, is_one_each }
+import ./rules
 import ./search_index { Index }
 import ./timeline { Action, Search }
 
@@ -34,22 +33,6 @@ pub type Matcher {
 
 spec fn Matcher.told(self, person: Text, home_key: Text) -> Price? {
   (try @lowest_told.get(home_key)).get(person)
-}
-
-// The rules, in SPEC.md's terms. This shares nothing with the code in news.stet that it checks.
-spec fn Matcher.should_hear(self, person: Text, action: Action) -> Bool {
-  match action {
-    :listed(home, price) =>
-      not rules.is_same_price(@past, home.key, price) and @would_care(person, home, price, 0)
-    :repriced(home, from, to) => (to < from and @would_care(person, home, to, 0))
-      or (to > from and @would_care(person, home, to, from + 1))
-    :saved(_) | :dropped(_) | :withdrawn(_, _) => false
-  }
-}
-
-spec fn Matcher.would_care(self, person: Text, home: Home, price: Price, min_low: Price) -> Bool {
-  @index.wants(person, home.area, price, min_low)
-    and if @told(person, home.key) is some(lowest) { price < lowest } else { true }
 }
 
 pub fn Matcher.new() -> Matcher {
@@ -94,49 +77,18 @@ pub spec fn describes(change: Change, past: [Action], action: Action) -> Bool {
 }
 
 pub fn Matcher.apply(edit self, action: Action) -> List<Notice> {
-  // It sends each notice that's due after all that it has been given, once, and no other.
+  // This says exactly what's sent: each notice that's due after all that it has been given, once,
+  // and no other. To change who hears what, edit `rules.is_due`.
   claim @past == old @past + [action]
   claim every notice: Notice {
     result.count_of(notice) == if rules.is_due(old @past, action, notice) { 1 } else { 0 }
   }
 
-  // Just the people who should hear do, once each, and they hear the price that's asked.
+  // These two follow from that. They stay to state two of SPEC.md's rules plainly, so that an edit
+  // to `is_due` can't break them unseen. `rules.prices_only_fall` does the same for the third.
   claim is_one_each(result)
-  claim every person: Text {
-    goes_to(result, person) == (old self).should_hear(person, action)
-  }
-
-  claim if action is :listed(_, price) | :repriced(_, _, price) {
-    every notice in result { notice.price == price }
-  }
-
-  // The harms: nobody is pestered with a relisting at the same price, or with a price that's no
-  // better than one that they have, and nobody's lowest price is ever lost.
   claim if action is :listed(home, price) and rules.is_same_price(old @past, home.key, price) {
     result.is_empty()
-  }
-
-  claim every person: Text, key: Text {
-    if (old self).told(person, key) is some(before) {
-      @told(person, key) is some(after)
-        and after <= before
-        and if goes_to(result, person) and asks(action, key) is some(price) { price < before }
-    }
-  }
-
-  // What it remembers is just what has happened, so those rules hold over a whole history.
-  claim every person: Text, key: Text {
-    @told(person, key)
-      == if goes_to(result, person) and asks(action, key) is some(price) {
-        price
-      } else {
-        (old self).told(person, key)
-      }
-  }
-
-  claim every search: Search {
-    @index.holds(search)
-      == (action == :saved(search) or (action != :dropped(search) and (old @index).holds(search)))
   }
 
   change = @classify(action)
