@@ -49,6 +49,14 @@ type listing struct {
 	withdrawn bool
 }
 
+// offer is a change that may be news to those whose searches it matches.
+type offer struct {
+	home     address.Home
+	kind     Kind
+	price    int
+	roseFrom int // for a PriceRise, the listing's price before
+}
+
 // sentLog has every notice about one home, by person.
 type sentLog map[string][]Notice
 
@@ -104,9 +112,9 @@ func (m *Matcher) List(id, rawAddress string, price int) ([]Notice, error) {
 	}
 	m.forgetWithdrawn(home)
 	if known {
-		return m.announce(home, Relisting, price, 0), nil
+		return m.announce(offer{home: home, kind: Relisting, price: price}), nil
 	}
-	return m.announce(home, NewHome, price, 0), nil
+	return m.announce(offer{home: home, kind: NewHome, price: price}), nil
 }
 
 func (m *Matcher) Reprice(id string, price int) ([]Notice, error) {
@@ -121,9 +129,9 @@ func (m *Matcher) Reprice(id string, price int) ([]Notice, error) {
 	}
 	switch {
 	case price < before:
-		return m.announce(repriced.home, PriceCut, price, 0), nil
+		return m.announce(offer{home: repriced.home, kind: PriceCut, price: price}), nil
 	case price > before:
-		return m.announce(repriced.home, PriceRise, price, before+1), nil
+		return m.announce(offer{home: repriced.home, kind: PriceRise, price: price, roseFrom: before}), nil
 	}
 	return nil, nil
 }
@@ -146,23 +154,23 @@ func (m *Matcher) Withdraw(id string) error {
 	return nil
 }
 
-// announce leaves out the searches that start below minLow.
-func (m *Matcher) announce(home address.Home, kind Kind, price, minLow int) []Notice {
-	if m.sent[home] == nil {
-		m.sent[home] = sentLog{}
+func (m *Matcher) announce(o offer) []Notice {
+	if m.sent[o.home] == nil {
+		m.sent[o.home] = sentLog{}
 	}
-	log := m.sent[home]
+	log := m.sent[o.home]
 	told := map[string]bool{}
 	var notices []Notice
 	for i := range m.searches {
 		search := &m.searches[i]
-		if search.Low < minLow {
+		// A rise has to enter the range, so the price before has to be below it.
+		if o.kind == PriceRise && o.roseFrom >= search.Low {
 			continue
 		}
-		if !m.matches(search, home, price) || told[search.Person] && m.fault != Duplicates {
+		if !m.matches(search, o.home, o.price) || told[search.Person] && m.fault != Duplicates {
 			continue
 		}
-		notice := Notice{search.Person, kind, price}
+		notice := Notice{search.Person, o.kind, o.price}
 		if m.isNews(notice, log[search.Person]) {
 			told[search.Person] = true
 			notices = append(notices, notice)
