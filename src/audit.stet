@@ -170,7 +170,7 @@ fn Told.owed(self, person: Text, change: Change, hunters: Set<Text>) -> Owed {
   :offer(offer) = change else return :not_news
   if not hunters.has(person) {
     // A rise is only news to those whose range it enters.
-    return if offer.kind == :price_rise { :not_news } else { :no_search }
+    return if offer.is_rise() { :not_news } else { :no_search }
   }
 
   if not news.beats(offer.price, @lowest.get(offer.home.key)?.get(person)) { return :already_told }

@@ -124,7 +124,7 @@ fn reason_for(difference: Difference, outcomes: [Outcome]) -> Reason {
     return :already_told(lowest)
   }
 
-  if offer.kind == :price_rise { :not_entered } else { :no_search }
+  if offer.is_rise() { :not_entered } else { :no_search }
 }
 
 // The lowest price that the indexed matcher had told this person for the home.

@@ -54,14 +54,14 @@ pub fn Matcher.classify(self, action: Action) -> Change {
 pub fn Matcher.hunters(self, offer: Offer) -> Set<Text> {
   claim every person: Text {
     result.has(person)
-      == if offer.min_low > 0 {
-        rules.enters(@past, person, offer.home, offer.min_low - 1, offer.price)
+      == if offer.rose_from is some(before) {
+        rules.enters(@past, person, offer.home, before, offer.price)
       } else {
         rules.wants(@past, person, offer.home, offer.price)
       }
   }
 
-  Set.of(@index.hunters(offer.home.area, offer.price, offer.min_low))
+  Set.of(@index.hunters(offer))
 }
 
 pub spec fn describes(change: Change, past: [Action], action: Action) -> Bool {
@@ -69,7 +69,8 @@ pub spec fn describes(change: Change, past: [Action], action: Action) -> Bool {
     :offer(offer) => action is :listed(home, price) | :repriced(home, _, price)
       and (offer.home, offer.price) == (home, price)
       and rules.news_kind(past, action) == offer.kind
-      and offer.min_low == if action is :repriced(_, from, to) and to > from { from + 1 } else { 0 }
+      and offer.rose_from
+        == if action is :repriced(_, from, to) and to > from { from } else { none }
     :same_price => action is :listed(home, price) and rules.is_same_price(past, home.key, price)
     :unchanged => action is :repriced(_, from, to) and to == from
     :no_price => action is :saved(_) | :dropped(_) | :withdrawn(_, _)
@@ -102,7 +103,7 @@ pub fn Matcher.apply(edit self, action: Action) -> List<Notice> {
   }
 
   :offer(offer) = change else return []
-  people = @index.hunters(offer.home.area, offer.price, offer.min_low)
+  people = @index.hunters(offer)
 
   // The index and the rules agree on who wants the home.
   prove every person: Text {

@@ -3,12 +3,23 @@ import ./addresses { Home }
 import ./asking { Asking }
 import ./history { Price }
 import ./notices { Kind, Notice, goes_to, is_one_each }
-import ./timeline { Action }
+import ./timeline { Action, Search }
 
-// A change that's news to those who want the home and haven't been told as good a price. Only
-// searches that start at `min_low` or above count, so a rise reaches just the ranges that it
-// enters.
-pub data Offer { home: Home, kind: Kind, price: Price, min_low: Price = 0 }
+// A change that's news to those whose searches it reaches, if they haven't been told as good a
+// price. A rise has `rose_from`, which is the listing's price before it.
+pub data Offer { home: Home, kind: Kind, price: Price, rose_from: Price? = none }
+  where (kind == :price_rise) == (rose_from is not none)
+
+pub fn Offer.is_rise(self) -> Bool { @rose_from is not none }
+
+// True if the price is in the search's range. A rise has to enter that range from below.
+pub fn Offer.reaches(self, search: Search) -> Bool {
+  if @rose_from is some(before) {
+    before < search.low <= @price <= search.high
+  } else {
+    search.low <= @price <= search.high
+  }
+}
 
 pub type Change = offer(Offer) | same_price | unchanged | no_price
 
@@ -22,7 +33,7 @@ pub fn classify(action: Action, homes: Map<Text, Asking>) -> Change {
     :repriced(home, from, to) => if to < from {
       :offer(Offer { home, kind: :price_cut, price: to })
     } else if to > from {
-      :offer(Offer { home, kind: :price_rise, price: to, min_low: from + 1 })
+      :offer(Offer { home, kind: :price_rise, price: to, rose_from: from })
     } else {
       :unchanged
     }

@@ -1,6 +1,7 @@
 // Keeps searches in order of a price, so that those within a range of prices can be read alone.
 import sorted { SortedMap }
 import ./history { Price }
+import ./news { Offer }
 import ./timeline { Search }
 
 pub type PriceOrder { by_price: SortedMap<Int, Set<Search>> }
@@ -36,16 +37,11 @@ pub fn PriceOrder.remove(edit self, price: Price, search: Search) {
   if searches.is_empty() { _ = @by_price.remove(price) }
 }
 
-// The lowest that each end of a search's range may be.
-pub data Floor { low: Price, high: Price }
-
-pub fn Floor.admits(self, search: Search) -> Bool { search.low >= @low and search.high >= @high }
-
-// Returns the owner of each search that the floor admits, and whose price is in the range, with
-// both ends included.
-pub fn PriceOrder.owners(self, from: Price, to: Price, floor: Floor) -> List<Text> {
+// Returns the owner of each search that the offer reaches, among those that are kept at the prices
+// `from` to `to`, with both included.
+pub fn PriceOrder.owners(self, from: Price, to: Price, offer: Offer) -> List<Text> {
   claim every price: Price, search: Search {
-    if from <= price <= to and @holds(price, search) and floor.admits(search) {
+    if from <= price <= to and @holds(price, search) and offer.reaches(search) {
       result.has(search.person)
     }
   }
@@ -54,7 +50,7 @@ pub fn PriceOrder.owners(self, from: Price, to: Price, floor: Floor) -> List<Tex
     any price: Price, search: Search {
       from <= price <= to
         and @holds(price, search)
-        and floor.admits(search)
+        and offer.reaches(search)
         and search.person == person
     }
   }
@@ -66,7 +62,7 @@ pub fn PriceOrder.owners(self, from: Price, to: Price, floor: Floor) -> List<Tex
     }
 
     invariant every price: Price, search: Search {
-      if from <= price <= to and @holds(price, search) and floor.admits(search) {
+      if from <= price <= to and @holds(price, search) and offer.reaches(search) {
         people.has(search.person) or any rest in _rest.entries() { rest.key == price }
       }
     }
@@ -75,7 +71,7 @@ pub fn PriceOrder.owners(self, from: Price, to: Price, floor: Floor) -> List<Tex
       any price: Price, search: Search {
         from <= price <= to
           and @holds(price, search)
-          and floor.admits(search)
+          and offer.reaches(search)
           and search.person == person
       }
     }
@@ -84,12 +80,12 @@ pub fn PriceOrder.owners(self, from: Price, to: Price, floor: Floor) -> List<Tex
     for search in entry.value {
       invariant every person in before { people.has(person) }
       invariant every other: Search {
-        if entry.value.has(other) and floor.admits(other) and not _rest.has(other) {
+        if entry.value.has(other) and offer.reaches(other) and not _rest.has(other) {
           people.has(other.person)
         }
       }
 
-      if floor.admits(search) { people.push(search.person) }
+      if offer.reaches(search) { people.push(search.person) }
     }
   }
 

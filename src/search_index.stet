@@ -4,7 +4,8 @@
 // width where it starts in one band and ends in the next. A price then fits just the searches that
 // start in its band and not above it, and those that end in its band and not below it.
 import ./history { Price }
-import ./price_order { Floor, PriceOrder }
+import ./news { Offer }
+import ./price_order { PriceOrder }
 import ./timeline { Search }
 
 type Width = Int where it >= 1
@@ -26,8 +27,10 @@ pub type Index { shelves: Map<Shelf, PriceOrder> = Map(), widths: Set<Width> = S
     if @holds(search) { @widths.has(width_for(search)) }
   }
 
-pub spec fn fits(search: Search, area: Str, price: Price, min_low: Price) -> Bool {
-  search.area == area and min_low <= search.low <= price <= search.high
+spec fn fits(search: Search, offer: Offer) -> Bool {
+  search.area == offer.home.area
+    and search.low <= offer.price <= search.high
+    and if offer.rose_from is some(before) { before < search.low }
 }
 
 spec fn Index.is_shelved(self, shelf: Shelf, price: Price, search: Search) -> Bool {
@@ -68,63 +71,61 @@ pub fn Index.remove(edit self, search: Search) {
   if edit @shelves.get(shelf_for(search, :top)) is some(shelf) { shelf.remove(search.high, search) }
 }
 
-// True if the home fits one of this person's searches that start at `min_low` or above.
-pub spec fn Index.wants(self, person: Text, area: Str, price: Price, min_low: Price) -> Bool {
+spec fn Index.wants(self, person: Text, offer: Offer) -> Bool {
   any search: Search {
-    @holds(search) and search.person == person and fits(search, area, price, min_low)
+    @holds(search) and search.person == person and fits(search, offer)
   }
 }
 
-// Returns the owner of each search that fits and starts at `min_low` or above, so a person can be
+// Returns the owner of each search in the home's area that the offer reaches, so a person can be
 // there more than once.
-pub fn Index.hunters(self, area: Str, price: Price, min_low: Price = 0) -> List<Text> {
+pub fn Index.hunters(self, offer: Offer) -> List<Text> {
   claim every search: Search {
-    if @holds(search) and fits(search, area, price, min_low) { result.has(search.person) }
+    if @holds(search) and fits(search, offer) { result.has(search.person) }
   }
 
-  claim every person in result { @wants(person, area, price, min_low) }
+  claim every person in result { @wants(person, offer) }
 
   var people = List<Text>()
   for width in @widths {
     invariant every search: Search {
-      if @holds(search)
-          and fits(search, area, price, min_low)
-          and not _rest.has(width_for(search)) {
+      if @holds(search) and fits(search, offer) and not _rest.has(width_for(search)) {
         people.has(search.person)
       }
     }
 
-    people.append(@hunters_at(width, area, price, min_low))
+    people.append(@hunters_at(width, offer))
   }
 
   people
 }
 
-fn Index.hunters_at(self, width: Width, area: Str, price: Price, min_low: Price) -> List<Text> {
+fn Index.hunters_at(self, width: Width, offer: Offer) -> List<Text> {
   claim every search: Search {
-    if @holds(search) and width_for(search) == width and fits(search, area, price, min_low) {
+    if @holds(search) and width_for(search) == width and fits(search, offer) {
       result.has(search.person)
     }
   }
 
-  claim every person in result { @wants(person, area, price, min_low) }
+  claim every person in result { @wants(person, offer) }
 
+  (area, price) = (offer.home.area, offer.price)
   band_start = price / width * width
   band_end = band_start + (width - 1)
-  floor = Floor { low: min_low, high: price }
+  min_low = if offer.rose_from is some(before) { before + 1 } else { 0 }
   bottoms = @shelves.get(Shelf { area, width, end: :bottom }) else return []
-  if min_low >= band_start { return bottoms.owners(min_low, price, floor) }
+  if min_low >= band_start { return bottoms.owners(min_low, price, offer) }
 
   // The searches that start in the band before can be found by either end. If only some of them
   // start high enough, either shelf can have many that aren't wanted, so the shorter run is read.
   tops = @shelves.get(Shelf { area, width, end: :top })
-    else return bottoms.owners(band_start, price, floor)
+    else return bottoms.owners(band_start, price, offer)
   if min_low > band_start - width
       and bottoms.has_no_more((min_low, band_start - 1), tops, (price, band_end)) {
-    return bottoms.owners(min_low, price, floor)
+    return bottoms.owners(min_low, price, offer)
   }
 
-  bottoms.owners(band_start, price, floor) + tops.owners(price, band_end, floor)
+  bottoms.owners(band_start, price, offer) + tops.owners(price, band_end, offer)
 }
 
 spec fn has_end(search: Search, end: End, price: Price) -> Bool {

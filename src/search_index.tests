@@ -1,5 +1,15 @@
+import ./addresses { Home }
+
 fn search(id: Str, area: Str, low: Price, high: Price) -> Search {
   Search { id, person: id, area, low, high }
+}
+
+fn listed(area: Str, price: Price) -> Offer {
+  Offer { home: Home { key: "1 elm st", area }, kind: :new_home, price }
+}
+
+fn rise(from: Price, to: Price) -> Offer {
+  Offer { ..listed("oak", to), kind: :price_rise, rose_from: from }
 }
 
 // Returns an index of every range that starts below 20 and ends below 40, and its searches.
@@ -17,17 +27,17 @@ test "every small range is found at just the prices inside it" {
   (index, searches) = small_ranges()
   for price in 0..45 {
     expected = searches.filter(saved => saved.low <= price <= saved.high).map(saved => saved.person)
-    expect index.hunters("oak", price).sorted() == expected.sorted()
-    expect index.hunters("elm", price) == []
+    expect index.hunters(listed("oak", price)).sorted() == expected.sorted()
+    expect index.hunters(listed("elm", price)) == []
   }
 }
 
-test "ranges that start too low are left out" {
+test "a rise finds just the small ranges that it enters" {
   (index, searches) = small_ranges()
   for price in 0..45 {
-    for min_low in 0..=price {
-      expected = searches.filter(saved => min_low <= saved.low <= price <= saved.high)
-      expect index.hunters("oak", price, min_low).sorted()
+    for from in 0..price {
+      expected = searches.filter(saved => from < saved.low <= price <= saved.high)
+      expect index.hunters(rise(from, price)).sorted()
         == expected.map(saved => saved.person).sorted()
     }
   }
@@ -39,11 +49,11 @@ test "ranges reach the highest price" {
   index.add(search("all", "oak", 0, top))
   index.add(search("upper", "oak", 1 << 62, top))
   index.add(search("top", "oak", top, top))
-  expect index.hunters("oak", 0) == ["all"]
-  expect index.hunters("oak", top - 1).sorted() == ["all", "upper"]
-  expect index.hunters("oak", top).sorted() == ["all", "top", "upper"]
-  expect index.hunters("oak", top, min_low: 1).sorted() == ["top", "upper"]
-  expect index.hunters("oak", top, min_low: top) == ["top"]
+  expect index.hunters(listed("oak", 0)) == ["all"]
+  expect index.hunters(listed("oak", top - 1)).sorted() == ["all", "upper"]
+  expect index.hunters(listed("oak", top)).sorted() == ["all", "top", "upper"]
+  expect index.hunters(rise(0, top)).sorted() == ["top", "upper"]
+  expect index.hunters(rise(top - 1, top)) == ["top"]
 }
 
 test "a search that's removed leaves its twin" {
@@ -52,5 +62,5 @@ test "a search that's removed leaves its twin" {
   index.add(first)
   index.add(Search { ..first, id: "twin" })
   index.remove(first)
-  expect index.hunters("oak", 5) == ["ann"]
+  expect index.hunters(listed("oak", 5)) == ["ann"]
 }
