@@ -37,42 +37,43 @@ pub fn PriceOrder.remove(edit self, price: Price, search: Search) {
   if searches.is_empty() { _ = @by_price.remove(price) }
 }
 
-// Returns the owner of each search that the offer reaches, among those that are kept at the prices
-// `from` to `to`, with both included.
-pub fn PriceOrder.owners(self, from: Price, to: Price, offer: Offer) -> List<Text> {
+// The searches that an order has at the prices `from` to `to`, with both included. It has none if
+// `to` is below `from`.
+pub data Run { order: read PriceOrder, from: Price, to: Int }
+
+pub fn PriceOrder.between(self, from: Price, to: Int) -> Run { Run { order: self, from, to } }
+
+spec fn Run.holds(self, price: Price, search: Search) -> Bool {
+  @from <= price <= @to and @order.holds(price, search)
+}
+
+// Returns the owner of each of its searches that the offer reaches.
+pub fn Run.owners(self, offer: Offer) -> List<Text> {
   claim every price: Price, search: Search {
-    if from <= price <= to and @holds(price, search) and offer.reaches(search) {
-      result.has(search.person)
-    }
+    if @holds(price, search) and offer.reaches(search) { result.has(search.person) }
   }
 
   claim every person in result {
     any price: Price, search: Search {
-      from <= price <= to
-        and @holds(price, search)
-        and offer.reaches(search)
-        and search.person == person
+      @holds(price, search) and offer.reaches(search) and search.person == person
     }
   }
 
   var people = List<Text>()
-  for entry in @by_price.iter().at_least(from).at_most(to) {
+  for entry in @order.by_price.iter().at_least(@from).at_most(@to) {
     invariant every rest in _rest.entries() {
-      from <= rest.key <= to and identical(@by_price.value_of(rest.key), some(rest.value))
+      @from <= rest.key <= @to and identical(@order.by_price.value_of(rest.key), some(rest.value))
     }
 
     invariant every price: Price, search: Search {
-      if from <= price <= to and @holds(price, search) and offer.reaches(search) {
+      if @holds(price, search) and offer.reaches(search) {
         people.has(search.person) or any rest in _rest.entries() { rest.key == price }
       }
     }
 
     invariant every person in people {
       any price: Price, search: Search {
-        from <= price <= to
-          and @holds(price, search)
-          and offer.reaches(search)
-          and search.person == person
+        @holds(price, search) and offer.reaches(search) and search.person == person
       }
     }
 
@@ -92,16 +93,11 @@ pub fn PriceOrder.owners(self, from: Price, to: Price, offer: Offer) -> List<Tex
   people
 }
 
-// True if one range of prices has no more searches than another range has in `other`. It only
-// counts as far as the smaller number.
-pub fn PriceOrder.has_no_more(
-  self,
-  range: (Price, Price),
-  other: PriceOrder,
-  other_range: (Price, Price),
-) -> Bool {
-  var others = other.by_price.iter().at_least(other_range.0).at_most(other_range.1), lead = 0
-  for entry in @by_price.iter().at_least(range.0).at_most(range.1) {
+// True if it has no more searches than the other run has. It only counts as far as the smaller
+// number.
+pub fn Run.is_no_longer_than(self, other: Run) -> Bool {
+  var others = other.order.by_price.iter().at_least(other.from).at_most(other.to), lead = 0
+  for entry in @order.by_price.iter().at_least(@from).at_most(@to) {
     lead += entry.value.size
     while lead > 0 { lead -= (others.next() else return false).value.size }
   }

@@ -7,7 +7,7 @@ fn order_of(prices: [u8]) -> PriceOrder {
   order
 }
 
-test "two ranges are compared by their searches, and not their prices" (ours: [u8], theirs: [u8]) {
-  expect order_of(ours).has_no_more((1, 3), order_of(theirs), (4, 6))
+test "two runs are compared by their searches, and not their prices" (ours: [u8], theirs: [u8]) {
+  expect order_of(ours).between(1, 3).is_no_longer_than(order_of(theirs).between(4, 6))
     == (ours.count(price => 1 <= price % 8 <= 3) <= theirs.count(price => 4 <= price % 8 <= 6))
 }

@@ -9,18 +9,23 @@ import ./price_order { PriceOrder }
 import ./timeline { Search }
 
 type Width = Int where it >= 1
-type End = bottom | top
 
-// A shelf has its searches in order of this end of their ranges. So each search is on two,
-// except that one for a single price is only on a bottom shelf, of width 1.
-data Shelf { area: Text, width: Width, end: End }
+// There's a shelf for each area and width.
+data Label { area: Text, width: Width }
 
-pub type Index { shelves: Map<Shelf, PriceOrder> = Map(), widths: Set<Width> = Set() }
-  claim every shelf: Shelf, price: Price, search: Search {
-    @is_shelved(shelf, price, search)
-      == (@holds(search)
-        and shelf == shelf_for(search, shelf.end)
-        and has_end(search, shelf.end, price))
+// A shelf has its searches in order of each end of their ranges. One for a single price is only
+// among the bottoms, at width 1.
+type Shelf { bottoms: PriceOrder = PriceOrder.new(), tops: PriceOrder = PriceOrder.new() }
+
+pub type Index { shelves: Map<Label, Shelf> = Map(), widths: Set<Width> = Set() }
+  claim every label: Label, price: Price, search: Search {
+    @has_bottom(label, price, search)
+      == (@holds(search) and label == label_for(search) and price == search.low)
+  }
+
+  claim every label: Label, price: Price, search: Search {
+    @has_top(label, price, search)
+      == (@holds(search) and label == label_for(search) and search.low < price == search.high)
   }
 
   claim every search: Search {
@@ -33,12 +38,16 @@ spec fn fits(search: Search, offer: Offer) -> Bool {
     and if offer.rose_from is some(before) { before < search.low }
 }
 
-spec fn Index.is_shelved(self, shelf: Shelf, price: Price, search: Search) -> Bool {
-  @shelves.get(shelf) is some(searches) and searches.holds(price, search)
+spec fn Index.has_bottom(self, label: Label, price: Price, search: Search) -> Bool {
+  @shelves.get(label) is some(shelf) and shelf.bottoms.holds(price, search)
+}
+
+spec fn Index.has_top(self, label: Label, price: Price, search: Search) -> Bool {
+  @shelves.get(label) is some(shelf) and shelf.tops.holds(price, search)
 }
 
 pub spec fn Index.holds(self, search: Search) -> Bool {
-  @is_shelved(shelf_for(search, :bottom), search.low, search)
+  @has_bottom(label_for(search), search.low, search)
 }
 
 pub fn Index.new() -> Index {
@@ -53,10 +62,9 @@ pub fn Index.add(edit self, search: Search) {
   }
 
   @widths.add(width_for(search))
-  @shelves.get_or_insert(shelf_for(search, :bottom), PriceOrder.new()).add(search.low, search)
-  if search.low < search.high {
-    @shelves.get_or_insert(shelf_for(search, :top), PriceOrder.new()).add(search.high, search)
-  }
+  edit shelf = @shelves.get_or_insert(label_for(search), Shelf {})
+  shelf.bottoms.add(search.low, search)
+  if search.low < search.high { shelf.tops.add(search.high, search) }
 }
 
 pub fn Index.remove(edit self, search: Search) {
@@ -64,11 +72,9 @@ pub fn Index.remove(edit self, search: Search) {
     @holds(other) == (other != search and (old self).holds(other))
   }
 
-  if edit @shelves.get(shelf_for(search, :bottom)) is some(shelf) {
-    shelf.remove(search.low, search)
-  }
-
-  if edit @shelves.get(shelf_for(search, :top)) is some(shelf) { shelf.remove(search.high, search) }
+  edit shelf = @shelves.get(label_for(search)) else return
+  shelf.bottoms.remove(search.low, search)
+  shelf.tops.remove(search.high, search)
 }
 
 spec fn Index.wants(self, person: Text, offer: Offer) -> Bool {
@@ -109,35 +115,24 @@ fn Index.hunters_at(self, width: Width, offer: Offer) -> List<Text> {
 
   claim every person in result { @wants(person, offer) }
 
-  (area, price) = (offer.home.area, offer.price)
-  band_start = price / width * width
-  band_end = band_start + (width - 1)
-  min_low = if offer.rose_from is some(before) { before + 1 } else { 0 }
-  bottoms = @shelves.get(Shelf { area, width, end: :bottom }) else return []
-  if min_low >= band_start { return bottoms.owners(min_low, price, offer) }
+  shelf = @shelves.get(Label { area: offer.home.area, width }) else return []
+  band_start = offer.price / width * width
+  starting_here = shelf.bottoms.between(band_start, offer.price)
+  ending_here = shelf.tops.between(offer.price, band_start + (width - 1))
 
-  // The searches that start in the band before can be found by either end. If only some of them
-  // start high enough, either shelf can have many that aren't wanted, so the shorter run is read.
-  tops = @shelves.get(Shelf { area, width, end: :top })
-    else return bottoms.owners(band_start, price, offer)
-  if min_low > band_start - width
-      and bottoms.has_no_more((min_low, band_start - 1), tops, (price, band_end)) {
-    return bottoms.owners(min_low, price, offer)
+  // If a rise began in this band or the one before, those two runs can have many ranges that it
+  // doesn't enter. The ones that it does can also be found by the bottoms that it passed, but so
+  // can many that it jumps over. So the way that has fewer searches to read is taken.
+  if offer.rose_from is some(before)
+      and before >= band_start - width
+      and shelf.bottoms.between(before + 1, band_start - 1).is_no_longer_than(ending_here) {
+    return shelf.bottoms.between(before + 1, offer.price).owners(offer)
   }
 
-  bottoms.owners(band_start, price, offer) + tops.owners(price, band_end, offer)
+  starting_here.owners(offer) + ending_here.owners(offer)
 }
 
-spec fn has_end(search: Search, end: End, price: Price) -> Bool {
-  match end {
-    :bottom => price == search.low
-    :top => price == search.high and search.low < search.high
-  }
-}
-
-fn shelf_for(search: Search, end: End) -> Shelf {
-  Shelf { area: search.area, width: width_for(search), end }
-}
+fn label_for(search: Search) -> Label { Label { area: search.area, width: width_for(search) } }
 
 fn width_for(search: Search) -> Width {
   claim search.high / result == search.low / result + 1
