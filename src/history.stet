@@ -1,5 +1,6 @@
 // A listing history as it's written: one event on each line, oldest first.
 import unicode
+import ./line_format { Malformed, parse_price }
 
 pub type Price = Int where it >= 0
 
@@ -17,7 +18,6 @@ pub type Event =
   | withdraw(listing: Text)
 
 pub data Line { number: Int, event: Event }
-pub data BadLine { number: Int, problem: Text }
 
 // Returns the event as a line of a history.
 pub fn Event.line(self) -> Text {
@@ -33,35 +33,13 @@ pub fn Event.line(self) -> Text {
   }
 }
 
-// Blank lines and comments are skipped, but they count in the line numbers.
-pub fn parse(file: [u8]) -> List<Line> {
+pub fn parse(contents: [u8]) -> List<Line> {
   var lines = List<Line>()
-  for index, line in (file.strip_prefix("\u{feff}") else file).lines() {
-    number = index + 1
-    {
-      if text_of(line) is some(text) { lines.push(Line { number, event: parse_event(text) }) }
-    } catch e {
-      fail BadLine { number, problem: e.problem }
-    }
-  }
+  line_format.each_line(:history, contents, (number, text) => {
+    lines.push(Line { number, event: parse_event(text) })
+  })
 
   lines
-}
-
-pub data Malformed { problem: Text }
-
-// Reads a line of a history or a log, up to any carriage return. Returns none if it's blank, or
-// begins with #.
-pub fn text_of(line: [u8]) -> Str? {
-  whole = line.utf8() else fail Malformed { problem: "this isn't UTF-8 text" }
-  (text, after_return) = whole.cut('\r')
-
-  // This comes before comments are skipped, since one could hide the rest of the file.
-  if after_return is some(rest) and not rest.is_blank() {
-    fail Malformed { problem: "text follows a carriage return: end each line with a line feed" }
-  }
-
-  if text.is_blank() or text.trim_start().starts_with("#") { none } else { text }
 }
 
 fn parse_event(line: Str) -> Event {
@@ -93,15 +71,6 @@ table expected_form(verb: Str) -> Str {
   "reprice"  => "reprice LISTING PRICE"
   "withdraw" => "withdraw LISTING"
   else       => "save, drop, list, reprice or withdraw"
-}
-
-pub fn parse_price(word: Str) -> Price {
-  if word.is_empty() or not word.bytes.all(byte => byte.is_digit()) {
-    fail Malformed { problem: "{word} isn't a price: write digits alone, as in 250000" }
-  }
-
-  word.parse_digits(10)
-    else fail Malformed { problem: "{word} is too large: the highest price is {Int.max_value()}" }
 }
 
 // Either end of a range may be left out.

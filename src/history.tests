@@ -1,3 +1,5 @@
+import ./line_format { BadLine }
+
 fn problem_in(text: Str) -> Text {
   _ = parse(text) catch e { return "{e.number}: {e.problem}" }
   "none"
@@ -62,7 +64,11 @@ test "a search with a gap in its range is refused" (low: Price?, top: Price, ext
   to = "{top}" + extra_digits.map(digit => "{digit % 10}").join("")  // It may not fit in an Int.
   (before, after) = (each("", " "), each(" ", "\t", "  "))
   area = each(" Oak", " St Albans", " 75015", " 29 Palms", "\u{a0}Oak")
-  expect parse("\nsave s ann {from}{before}-{after}{to}{area}") fails BadLine { number: 2, .. }
+  expect parse("\nsave s ann {from}{before}-{after}{to}{area}") fails BadLine {
+    file: :history,
+    number: 2,
+    ..,
+  }
 }
 
 test "an area is read whole if it can't be a top price and another area" {

@@ -9,6 +9,7 @@ import ./display
 import ./explain
 import ./history
 import ./invent { Count, World }
+import ./line_format { BadLine }
 import ./matcher { Matcher }
 import ./notices { Notice }
 import ./older { Fault, OlderMatcher }
@@ -260,8 +261,7 @@ fn main() -> u8 {
   homes = cli.read<Homes>("homes") catch e { return cli.report(e) }
   run(homes.command) catch e {
     message = match e {
-      history.BadLine(bad) => "line {bad.number}: {bad.problem}"
-      site_log.BadLine(bad) => "log line {bad.number}: {bad.problem}"
+      BadLine(bad) => "{bad.file.label} {bad.number}: {bad.problem}"
       TwoDashes(_) => "the history and the log can't both be standard input"
       NothingToAudit(nothing) =>
         "--from: the history has no event on line {nothing.from} or after it"

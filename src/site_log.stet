@@ -1,10 +1,7 @@
 // A log of what the site really sent: a notice on each line, as `notices` prints them.
-import ./history { Malformed }
+import ./line_format { Malformed, parse_price }
 import ./notices { Kind, Notice }
 import ./timeline { Step }
-
-// `number` is the line's number in the log.
-pub data BadLine { number: Int, problem: Text }
 
 // Returns the notices that were logged at each of the steps.
 pub fn parse(log: [u8], steps: [Step]) -> List<List<Notice>> {
@@ -13,29 +10,26 @@ pub fn parse(log: [u8], steps: [Step]) -> List<List<Notice>> {
   var positions = Map<Int, Size>()
   for at, step in steps { positions[step.line.number] = at }
 
-  var logged = List.filled(steps.size, List<Notice>()), number = 0
-  for line in (log.strip_prefix("\u{feff}") else log).split('\n') {
-    number += 1
-    entry = parse_line(line) catch e { fail BadLine { number, problem: e.problem } }
-    some((event, notice)) = entry else continue
+  var logged = List.filled(steps.size, List<Notice>())
+  line_format.each_line(:log, log, (_, text) => {
+    (event, notice) = parse_line(text)
     at = positions.get(event)
-      else fail BadLine { number, problem: "the history has no event on line {event}" }
+      else fail Malformed { problem: "the history has no event on line {event}" }
     logged[at].push(notice)
-  }
+  })
 
   logged
 }
 
-// Returns the number of the history's line and the notice, or none for a line that's skipped.
-fn parse_line(line: [u8]) -> (Int, Notice)? {
-  text = try history.text_of(line)
+// Returns the number of the history's line, and the notice.
+fn parse_line(text: Str) -> (Int, Notice) {
   words = text.words().list()
   if words is ["line", event, name, _, .., "at", price]
       and event.strip_suffix(":")?.parse_digits(10) is some(number)
       and name.strip_suffix(",") is some(person)
       and not person.is_empty() {
     kind = parse_kind(words[3..words.size - 2].join(" "))
-    return (number, Notice { person, kind, price: history.parse_price(price) })
+    return (number, Notice { person, kind, price: parse_price(price) })
   }
 
   fail Malformed { problem: "expected line NUMBER: PERSON, KIND at PRICE" }

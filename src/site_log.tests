@@ -1,4 +1,5 @@
 import ./history { Line, Price }
+import ./line_format { BadLine }
 
 const ann = Notice { person: "ann", kind: :price_cut, price: 5 }
 
@@ -9,7 +10,7 @@ fn read(log: [u8]) -> List<List<Notice>> {
 }
 
 fn problem_in(log: [u8]) -> Text {
-  _ = read(log) catch BadLine(bad) { return "{bad.number}: {bad.problem}" }
+  _ = read(log) catch BadLine { file: :log, number, problem } { return "{number}: {problem}" }
   "none"
 }
 
@@ -85,7 +86,7 @@ test "a number that isn't an event's is refused" {
 test "the first bad line is refused, whatever is wrong with it" {
   bad: List<List<u8>> = [[0xff], copy "nonsense".bytes, copy "line 1: ann, new home at 5".bytes]
   log = concat(["line 2: ann, new home at 9\n", bad[each(0..3)], "\n", bad[each(0..3)]])
-  expect read(log) fails BadLine { number: 2, .. }
+  expect read(log) fails BadLine { file: :log, number: 2, .. }
 }
 
 test "any bytes are read or refused, without a panic" (start: u8, rest: [u8]) {

@@ -1,7 +1,8 @@
 // Works out which search or home each event of a history is about.
 import glue
 import ./addresses { Addresses, Home }
-import ./history { BadLine, Event, Line, Price }
+import ./history { Event, Line, Price }
+import ./line_format { BadLine }
 
 // `area` is the area's key. A range with no top has the highest price that there is.
 pub data Search { id: Text, person: Text, area: Text, low: Price, high: Price } where low <= high
@@ -60,7 +61,7 @@ pub fn resolve(take lines: List<Line>) -> List<Step> {
         glue.LibraryError(error) => "{error.message}"
       }
 
-      fail BadLine { number: line.number, problem }
+      fail BadLine { file: :history, number: line.number, problem }
     }
 
     steps.push(Step { line, action })
