@@ -2,9 +2,8 @@
 import unicode
 import ./audit { Audit, Cause, Finding }
 import ./comparison { Outcome }
-import ./display { EventRow }
 import ./notices { Notice }
-import ./topics { Topic, filed_under, topic_and_area }
+import ./report { Topics }
 
 // Returns the first `limit` findings of each cause, in the order that they came.
 pub fn earliest(findings: [Finding], limit: Size) -> List<Finding> {
@@ -21,22 +20,17 @@ pub fn earliest(findings: [Finding], limit: Size) -> List<Finding> {
 pub fn paragraphs(findings: [Finding], audited: Audit) -> List<Text> {
   outcomes = audited.outcomes
   cells = cells_for(Set.of(findings.map(finding => copy finding.person)), outcomes)
-  var written = List<Text>(), by_topic = Map<Topic, List<Size>>(), filed: Size = 0
-  for finding in findings {
-    while filed <= finding.at {
-      by_topic.get_or_insert(topic_and_area(outcomes[filed].step.action).0, []).push(filed)
-      filed += 1
-    }
+  var topics = Topics.new(outcomes)
+  findings.map(finding => paragraph(finding, events_for(finding, edit topics), audited, cells))
+}
 
-    events = match topic_and_area(outcomes[finding.at].step.action) {
-      (:home(key), area) => filed_under(by_topic, :home(key), :searches(finding.person, area))
-      (:searches(_, _), _) => [finding.at]
-    }
-
-    written.push(paragraph(finding, events, audited, cells))
+// A finding at a save or a drop is about no home, so unlike a comparison's it's shown alone.
+fn events_for(finding: Finding, edit topics: Topics) -> List<Size> {
+  match topics.outcomes[finding.at].step.action {
+    :saved(_) | :dropped(_) => [finding.at]
+    :listed(_, _) | :repriced(_, _, _) | :withdrawn(_, _) =>
+      topics.events_for(finding.at, finding.person)
   }
-
-  written
 }
 
 // What each side sent, by the event's position and the person. One event can have a notice for
@@ -66,22 +60,18 @@ fn cells_for(people: Set<Text>, outcomes: [Outcome]) -> Cells {
 }
 
 fn paragraph(finding: Finding, events: [Size], audited: Audit, cells: Cells) -> Text {
-  var rows: List<EventRow> = [["line", "event", "log", "indexed"]]
-  for at in events {
-    line = audited.outcomes[at].step.line
+  table = report.table_of(events, audited.outcomes, :log, at => {
     logged = if at < audited.start {
       "?"
     } else {
       cell(cells.log.get((at, finding.person)) else [])
     }
 
-    indexed = cell(cells.indexed.get((at, finding.person)) else [])
-    rows.push(["{line.number}", line.event.line(), logged, indexed])
-  }
+    (logged, cell(cells.indexed.get((at, finding.person)) else []))
+  })
 
   number = audited.outcomes[finding.at].step.line.number
-  heading = "line {number}: {finding.person}, {finding.cause.label}"
-  "{heading}\n" + display.event_table(rows).lines().map(line => "  {line}\n").join("")
+  "line {number}: {finding.person}, {finding.cause.label}\n{table}"
 }
 
 fn cell(sent: [Notice]) -> Text {

@@ -6,6 +6,12 @@ import ./older { Fault, OlderMatcher }
 import ./rules
 import ./timeline { Action, Step }
 
+// What the indexed matcher was set against.
+pub table Source | agrees: Str          | differs: Str {
+  older          | "The matchers agree" | "The matchers differ"
+  log            | "The log agrees"     | "The log differs"
+}
+
 // The notices for one event. Only the older matcher sent the missing ones, and only the indexed
 // one sent the extra ones. In an audit, the log takes the older matcher's place.
 pub data Split { agreed: List<Notice>, missing: List<Notice>, extra: List<Notice> }

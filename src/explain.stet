@@ -1,13 +1,12 @@
 // Explains each missing or extra notice, with the events that led to it.
 import ./comparison { Outcome, actions, difference_count, is_faithful }
-import ./display { EventRow }
 import ./history { Price }
 import ./matcher { describes }
 import ./news
 import ./notices { Kind, Notice }
 import ./rules
 import ./timeline { Action }
-import ./topics { Topic, filed_under, is_about, is_filed, topic_and_area }
+import ./report { Topics }
 
 type Side = missing | extra
 
@@ -37,20 +36,15 @@ fn differences(outcomes: [Outcome], limit: Size) -> List<Difference> {
   claim result.size == min(limit, difference_count(outcomes))
   claim every difference in result { is_real(difference, outcomes) }
 
-  var found = List<Difference>(), by_topic = Map<Topic, List<Size>>()
+  var found = List<Difference>(), topics = Topics.new(outcomes)
   for at, outcome in outcomes {
     invariant found.size == difference_count(outcomes[..at]) <= limit
-    invariant is_filed(by_topic, outcomes, at)
-
-    (topic, area) = topic_and_area(outcome.step.action)
-    by_topic.get_or_insert(topic, []).push(at)
-    prove is_filed(by_topic, outcomes, at + 1)
 
     for done, (side, notice) in unmatched_in(outcome) {
       invariant found.size == difference_count(outcomes[..at]) + done <= limit
 
       if found.size == limit { return found }
-      events = filed_under(by_topic, topic, :searches(notice.person, area))
+      events = topics.events_for(at, notice.person)
       difference = Difference { side, notice, at, events }
       prove is_real(difference, outcomes)
       found.push(difference)
@@ -79,22 +73,13 @@ fn paragraph(difference: Difference, outcomes: [Outcome]) -> Text {
   proved require is_faithful(outcomes), is_real(difference, outcomes)
 
   person = difference.notice.person
-  var rows: List<EventRow> = [["line", "event", "older", "indexed"]]
-  for at in difference.events {
-    outcome = outcomes[at]
-    rows.push([
-      "{outcome.step.line.number}",
-      outcome.step.line.event.line(),
-      kinds(outcome.split.older_to(person)),
-      kinds(outcome.split.indexed_to(person)),
-    ])
-  }
+  table = report.table_of(difference.events, outcomes, :older, at => {
+    (kinds(outcomes[at].split.older_to(person)), kinds(outcomes[at].split.indexed_to(person)))
+  })
 
   heading = "line {outcomes[difference.at].step.line.number}: {difference.side.name} notice"
-  body = "The indexed matcher {reason_for(difference, outcomes).words(person)}.\n"
-    + display.event_table(rows)
-
-  "{heading}: {difference.notice.summary()}\n" + body.lines().map(line => "  {line}\n").join("")
+  reason = "The indexed matcher {reason_for(difference, outcomes).words(person)}."
+  "{heading}: {difference.notice.summary()}\n  {reason}\n{table}"
 }
 
 fn kinds(sent: [Notice]) -> Text {
@@ -174,23 +159,11 @@ fn Reason.words(self, person: Str) -> Text {
 
 // The rest is for the claims.
 
-// True if the notice is missing or extra at its event, and is shown with just the events so far of
-// that home, and of that person's searches in its area.
+// True if the notice is missing or extra at its event, and is shown with the right events.
 spec fn is_real(difference: Difference, outcomes: [Outcome]) -> Bool {
   outcomes.get(difference.at) is some(own)
     and notices_on(difference.side, own).has(difference.notice)
-    and difference.events.is_sorted()
-    and (every at in difference.events { at <= difference.at })
-    and if own.step.action is :listed(home, _) | :repriced(home, _, _) {
-      every at in 0..=difference.at {
-        action = outcomes[at].step.action
-        difference.events.has(at)
-          == (is_about(action, :home(home.key))
-            or is_about(action, :searches(difference.notice.person, home.area)))
-      }
-    } else {
-      true
-    }
+    and report.bear_on(difference.events, outcomes, difference.at, difference.notice.person)
 }
 
 // True if all that a reason says is so, by the rules.

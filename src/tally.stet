@@ -1,6 +1,6 @@
 // Counts the notices of one comparison or many, or of an audit.
 import unicode
-import ./comparison { Outcome, difference_count }
+import ./comparison { Outcome, Source, difference_count }
 import ./notices { Kind, Notice }
 
 // How many notices there are of each kind.
@@ -65,12 +65,6 @@ pub fn Tally.add(edit self, outcomes: [Outcome]) {
 }
 
 pub fn Tally.differences(self) -> Int { @missing.total() + @extra.total() }
-
-// What the indexed matcher was set against.
-pub table Source | agrees: Str          | differs: Str {
-  older          | "The matchers agree" | "The matchers differ"
-  log            | "The log agrees"     | "The log differs"
-}
 
 pub fn Tally.summary(self, source: Source) -> Text {
   // Nobody is told that two sides agree when no event was checked.
