@@ -1,9 +1,8 @@
 // Lays out an audit's findings.
 import unicode
 import ./audit { Audit, Cause, Finding }
-import ./comparison { Outcome }
 import ./notices { Notice }
-import ./report { Topics }
+import ./report { Inboxes, Topics }
 
 // Returns the first `limit` findings of each cause, in the order that they came.
 pub fn earliest(findings: [Finding], limit: Size) -> List<Finding> {
@@ -18,13 +17,14 @@ pub fn earliest(findings: [Finding], limit: Size) -> List<Finding> {
 
 // Returns a paragraph for each of the findings, which are in order of event.
 pub fn paragraphs(findings: [Finding], audited: Audit) -> List<Text> {
-  outcomes = audited.outcomes
-  cells = cells_for(Set.of(findings.map(finding => copy finding.person)), outcomes)
-  var topics = Topics.new(outcomes)
-  findings.map(finding => paragraph(finding, events_for(finding, edit topics), audited, cells))
+  var topics = Topics.new(audited.outcomes)
+  events = findings.map(finding => events_for(finding, edit topics))
+  people = findings.map(finding => copy finding.person)
+  inboxes = Inboxes.new(people, events.flat_map(shown => copy shown), audited.outcomes)
+  List.filled_by(findings.size, at => paragraph(findings[at], events[at], audited, inboxes))
 }
 
-// A finding at a save or a drop is about no home, so unlike a comparison's it's shown alone.
+// A finding at a save or a drop is about no home, so it's shown with just that event.
 fn events_for(finding: Finding, edit topics: Topics) -> List<Size> {
   match topics.outcomes[finding.at].step.action {
     :saved(_) | :dropped(_) => [finding.at]
@@ -33,41 +33,10 @@ fn events_for(finding: Finding, edit topics: Topics) -> List<Size> {
   }
 }
 
-// What each side sent, by the event's position and the person. One event can have a notice for
-// everybody, so looking through it again for each paragraph would be slow.
-type Cells {
-  log: Map<(Size, Text), List<Notice>> = Map(),
-  indexed: Map<(Size, Text), List<Notice>> = Map(),
-}
-
-fn cells_for(people: Set<Text>, outcomes: [Outcome]) -> Cells {
-  var cells = Cells {}
-  for at, outcome in outcomes {
-    for notice in outcome.split.agreed + outcome.split.missing {
-      if people.has(notice.person) {
-        cells.log.get_or_insert((at, notice.person), []).push(notice)
-      }
-    }
-
-    for notice in outcome.split.agreed + outcome.split.extra {
-      if people.has(notice.person) {
-        cells.indexed.get_or_insert((at, notice.person), []).push(notice)
-      }
-    }
-  }
-
-  cells
-}
-
-fn paragraph(finding: Finding, events: [Size], audited: Audit, cells: Cells) -> Text {
+fn paragraph(finding: Finding, events: [Size], audited: Audit, inboxes: Inboxes) -> Text {
   table = report.table_of(events, audited.outcomes, :log, at => {
-    logged = if at < audited.start {
-      "?"
-    } else {
-      cell(cells.log.get((at, finding.person)) else [])
-    }
-
-    (logged, cell(cells.indexed.get((at, finding.person)) else []))
+    logged = if at < audited.start { "?" } else { cell(inboxes.from_source(finding.person, at)) }
+    (logged, cell(inboxes.from_indexed(finding.person, at)))
   })
 
   number = audited.outcomes[finding.at].step.line.number

@@ -6,31 +6,16 @@ import ./older { Fault, OlderMatcher }
 import ./rules
 import ./timeline { Action, Step }
 
-// What the indexed matcher was set against.
+// What the indexed matcher is set against: the older matcher in a comparison, or the site's log in
+// an audit.
 pub table Source | agrees: Str          | differs: Str {
   older          | "The matchers agree" | "The matchers differ"
   log            | "The log agrees"     | "The log differs"
 }
 
-// The notices for one event. Only the older matcher sent the missing ones, and only the indexed
-// one sent the extra ones. In an audit, the log takes the older matcher's place.
+// The notices for one event. Only the source sent the missing ones, and only the indexed matcher
+// sent the extra ones.
 pub data Split { agreed: List<Notice>, missing: List<Notice>, extra: List<Notice> }
-
-pub fn Split.older_to(self, person: Str) -> List<Notice> {
-  sent_to(person, @agreed) + sent_to(person, @missing)
-}
-
-pub fn Split.indexed_to(self, person: Str) -> List<Notice> {
-  claim every notice: Notice {
-    result.has(notice) == (notice.person == person and (@agreed.has(notice) or @extra.has(notice)))
-  }
-
-  sent_to(person, @agreed) + sent_to(person, @extra)
-}
-
-fn sent_to(person: Str, sent: [Notice]) -> List<Notice> {
-  sent.filter(notice => notice.person == person)
-}
 
 // `change` is what the indexed matcher took the event to be.
 pub data Outcome { step: Step, change: Change, split: Split }
@@ -109,21 +94,21 @@ pub fn run(take steps: List<Step>, fault: Fault?) -> List<Outcome> {
 }
 
 // Order doesn't matter, but repeats do: a notice that's sent twice needs two partners.
-pub fn split(older: [Notice], indexed: [Notice]) -> Split {
+pub fn split(source: [Notice], indexed: [Notice]) -> Split {
   claim every notice: Notice {
-    result.agreed.count_of(notice) == min(older.count_of(notice), indexed.count_of(notice))
+    result.agreed.count_of(notice) == min(source.count_of(notice), indexed.count_of(notice))
   }
 
   claim every notice: Notice {
-    result.missing.count_of(notice) == max(older.count_of(notice) - indexed.count_of(notice), 0)
+    result.missing.count_of(notice) == max(source.count_of(notice) - indexed.count_of(notice), 0)
   }
 
   claim every notice: Notice {
-    result.extra.count_of(notice) == max(indexed.count_of(notice) - older.count_of(notice), 0)
+    result.extra.count_of(notice) == max(indexed.count_of(notice) - source.count_of(notice), 0)
   }
 
-  (agreed, missing) = pair_off(older, indexed)
-  (_, extra) = pair_off(indexed, older)
+  (agreed, missing) = pair_off(source, indexed)
+  (_, extra) = pair_off(indexed, source)
   Split { agreed, missing, extra }
 }
 

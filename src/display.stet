@@ -21,14 +21,14 @@ pub fn safe(text: Str) -> Text {
 pub type EventRow = [Text; 4]
 
 // Lines up the rows, with the numbers to the right.
-pub fn event_table(rows: [EventRow]) -> Text {
+pub fn event_table(rows: [EventRow], indent: Str = "") -> Text {
   cells = rows.map(row => row.map(cell => safe(without_marks(cell))))
   widths = [0, 1, 2].map(at => cells.map(row => unicode.display_width(row[at])).max() else 0)
   var table = ""
   for row in cells {
     number = unicode.pad_start(row[0], widths[0])
     (event, other) = (unicode.pad_end(row[1], widths[1]), unicode.pad_end(row[2], widths[2]))
-    table.add("{number}  {event}  {other}  {row[3]}\n")
+    table.add("{indent}{number}  {event}  {other}  {row[3]}\n")
   }
 
   table

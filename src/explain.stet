@@ -6,7 +6,7 @@ import ./news
 import ./notices { Kind, Notice }
 import ./rules
 import ./timeline { Action }
-import ./report { Topics }
+import ./report { Inboxes, Topics }
 
 type Side = missing | extra
 
@@ -29,7 +29,10 @@ pub fn paragraphs(outcomes: [Outcome], limit: Size) -> List<Text> {
   proved require is_faithful(outcomes)
   claim result.size == min(limit, difference_count(outcomes))
 
-  differences(outcomes, limit).map(difference => paragraph(difference, outcomes))
+  shown = differences(outcomes, limit)
+  people = shown.map(difference => copy difference.notice.person)
+  inboxes = Inboxes.new(people, shown.flat_map(difference => copy difference.events), outcomes)
+  shown.map(difference => paragraph(difference, outcomes, inboxes))
 }
 
 fn differences(outcomes: [Outcome], limit: Size) -> List<Difference> {
@@ -69,16 +72,17 @@ fn notices_on(side: Side, outcome: Outcome) -> [Notice] {
   }
 }
 
-fn paragraph(difference: Difference, outcomes: [Outcome]) -> Text {
+fn paragraph(difference: Difference, outcomes: [Outcome], inboxes: Inboxes) -> Text {
   proved require is_faithful(outcomes), is_real(difference, outcomes)
+  proved require is_gathered(difference, outcomes, inboxes)
 
   person = difference.notice.person
   table = report.table_of(difference.events, outcomes, :older, at => {
-    (kinds(outcomes[at].split.older_to(person)), kinds(outcomes[at].split.indexed_to(person)))
+    (kinds(inboxes.from_source(person, at)), kinds(inboxes.from_indexed(person, at)))
   })
 
   heading = "line {outcomes[difference.at].step.line.number}: {difference.side.name} notice"
-  reason = "The indexed matcher {reason_for(difference, outcomes).words(person)}."
+  reason = "The indexed matcher {reason_for(difference, outcomes, inboxes).words(person)}."
   "{heading}: {difference.notice.summary()}\n  {reason}\n{table}"
 }
 
@@ -86,8 +90,9 @@ fn kinds(sent: [Notice]) -> Text {
   if sent.is_empty() { "-" } else { sent.map(notice => notice.kind.label).join(", ") }
 }
 
-fn reason_for(difference: Difference, outcomes: [Outcome]) -> Reason {
+fn reason_for(difference: Difference, outcomes: [Outcome], inboxes: Inboxes) -> Reason {
   proved require is_faithful(outcomes), is_real(difference, outcomes)
+  proved require is_gathered(difference, outcomes, inboxes)
   claim is_true(
     result,
     actions(outcomes)[..difference.at],
@@ -103,8 +108,11 @@ fn reason_for(difference: Difference, outcomes: [Outcome]) -> Reason {
     :no_price => return :no_price
   }
 
-  lowest_told = lowest_told_before(difference, outcomes)
-  if not outcome.split.indexed_to(person).is_empty() { return :sent(offer.kind, lowest_told) }
+  lowest_told = lowest_told_before(difference, outcomes, inboxes)
+  if not inboxes.from_indexed(person, difference.at).is_empty() {
+    return :sent(offer.kind, lowest_told)
+  }
+
   if lowest_told is some(lowest) and not news.beats(offer.price, lowest) {
     return :already_told(lowest)
   }
@@ -113,19 +121,20 @@ fn reason_for(difference: Difference, outcomes: [Outcome]) -> Reason {
 }
 
 // The lowest price that the indexed matcher had told this person for the home.
-fn lowest_told_before(difference: Difference, outcomes: [Outcome]) -> Price? {
+fn lowest_told_before(difference: Difference, outcomes: [Outcome], inboxes: Inboxes) -> Price? {
   spec past = actions(outcomes)[..difference.at]
   spec person = difference.notice.person
   spec key = offered_key(outcomes[difference.at].step.action) else ""
   proved require is_faithful(outcomes), is_real(difference, outcomes)
+  proved require is_gathered(difference, outcomes, inboxes)
   proved require offered_key(outcomes[difference.at].step.action) is not none
   claim result == rules.lowest_told(past, person, key)
 
   earlier = difference.events.filter(at => at < difference.at)
-  told = earlier.flat_map(at => outcomes[at].split.indexed_to(difference.notice.person))
+  told = earlier.flat_map(at => inboxes.from_indexed(difference.notice.person, at))
   prove every at in 0..difference.at {
     every notice: Notice {
-      (earlier.has(at) and outcomes[at].split.indexed_to(person).has(notice))
+      (earlier.has(at) and inboxes.from_indexed(person, at).has(notice))
         == (notice.person == person and rules.was_told(past, at, key, notice))
     }
   }
@@ -164,6 +173,10 @@ spec fn is_real(difference: Difference, outcomes: [Outcome]) -> Bool {
   outcomes.get(difference.at) is some(own)
     and notices_on(difference.side, own).has(difference.notice)
     and report.bear_on(difference.events, outcomes, difference.at, difference.notice.person)
+}
+
+spec fn is_gathered(difference: Difference, outcomes: [Outcome], inboxes: Inboxes) -> Bool {
+  every at in difference.events { inboxes.knows(difference.notice.person, at, outcomes) }
 }
 
 // True if all that a reason says is so, by the rules.
