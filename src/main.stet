@@ -2,9 +2,9 @@
 import cli
 import io
 import system
-import ./audit
+import ./audit { Audit }
 import ./audit_report
-import ./comparison
+import ./comparison { Source }
 import ./display
 import ./explain
 import ./history
@@ -75,6 +75,17 @@ fn read_history(file: cli.FileOrDash) -> Steps {
   Steps.of(timeline.resolve(history.parse(bytes))) else fail NoEvents {}
 }
 
+// Returns the history, and the notices that were logged at each of its events.
+fn read_history_and_log(
+  history_file: cli.FileOrDash,
+  log_file: cli.FileOrDash,
+) -> (Steps, List<List<Notice>>) {
+  if history_file.path() is none and log_file.path() is none { fail TwoDashes {} }
+  steps = read_history(history_file)
+  log = site_log.parse(io.reader_or_stdin(log_file.path()).read_all(), steps)
+  (steps, log)
+}
+
 // A history can hold anything, and most lines quote from one.
 fn print(line: Str) { Console.print(display.safe(line)) }
 
@@ -116,6 +127,14 @@ fn print_lines(text: Str) {
   for line in text.lines() { print(line) }
 }
 
+// A blank line follows each one.
+fn print_paragraphs(paragraphs: [Text]) {
+  for paragraph in paragraphs {
+    print_lines(paragraph)
+    print("")
+  }
+}
+
 // True if no comparison so far has found a missing or an extra notice.
 spec fn all_agree() -> Bool {
   every comparison.run returned outcomes { comparison.difference_count(outcomes) == 0 }
@@ -130,11 +149,11 @@ fn compare(take steps: Steps, options: CompareOptions) -> u8 {
 
   outcomes = comparison.run(steps, options.fault)
   paragraphs = explain.paragraphs(outcomes, options.show)
-  for paragraph in paragraphs { print_lines("{paragraph}\n") }
+  print_paragraphs(paragraphs)
 
   var tally = Tally.new()
   tally.add(outcomes)
-  conclude(tally, paragraphs.size)
+  conclude(tally, :older, shown: paragraphs.size, found: tally.differences())
 }
 
 fn trial(histories: Count, first: Invention, options: CompareOptions) -> u8 {
@@ -157,21 +176,12 @@ fn trial(histories: Count, first: Invention, options: CompareOptions) -> u8 {
     outcomes = comparison.run(steps, options.fault)
     paragraphs = explain.paragraphs(outcomes, options.show - shown)
     if not paragraphs.is_empty() { print_lines("From `{invention.command()}`:\n\n") }
-    for paragraph in paragraphs { print_lines("{paragraph}\n") }
+    print_paragraphs(paragraphs)
     shown += paragraphs.size
     tally.add(outcomes)
   }
 
-  conclude(tally, shown)
-}
-
-fn conclude(tally: Tally, shown: Size) -> u8 {
-  proved require tally.events > 0
-  claim result == if tally.differences() == 0 { 0 } else { 1 }
-
-  print_lines(tally.summary(:older))
-  if shown < tally.differences() { print("Explained {shown} of them. For more, raise --show.") }
-  if tally.differences() == 0 { 0 } else { end_with_differences() }
+  conclude(tally, :older, shown, found: tally.differences())
 }
 
 // Returns the position of the first event that's on line `from` or after it.
@@ -198,25 +208,41 @@ fn audit_log(history_file: cli.FileOrDash, log_file: cli.FileOrDash, options: Au
     result == if log_agrees() { 0 } else { 1 }
   }
 
-  if history_file.path() is none and log_file.path() is none { fail TwoDashes {} }
-  steps = read_history(history_file)
-  log = site_log.parse(io.reader_or_stdin(log_file.path()).read_all(), steps)
+  (steps, log) = read_history_and_log(history_file, log_file)
   start = first_audited(steps, options.from)
-
   audited = audit.run(steps, log, start)
-  shown = audit_report.earliest(audited.findings, options.show)
-  for paragraph in audit_report.paragraphs(shown, audited) { print_lines("{paragraph}\n") }
-  if not audited.findings.is_empty() { print_lines("{audit_report.causes(audited.findings)}\n") }
+  shown = print_findings(audited, options.show)
 
   var tally = Tally.new()
   tally.add(audited.outcomes[start..])
-  print_lines(tally.summary(:log))
-  if shown.size < audited.findings.size { print("For more findings, raise --show.") }
-  if audited.findings.is_empty() { 0 } else { end_with_differences() }
+  conclude(tally, :log, shown, found: audited.findings.size)
 }
 
-fn end_with_differences() -> u8 {
-  claim result == 1
+// Prints the first `limit` findings of each cause, and the table of causes. Returns how many
+// findings were shown.
+fn print_findings(audited: Audit, limit: Size) -> Size {
+  if audited.findings.is_empty() { return 0 }
+  shown = audit_report.earliest(audited.findings, limit)
+  print_paragraphs(audit_report.paragraphs(shown, audited))
+  print_paragraphs([audit_report.causes(audited.findings)])
+  shown.size
+}
+
+// Ends either report with its totals, and returns the exit code. `shown` and `found` count a
+// comparison's differences, or an audit's findings.
+fn conclude(tally: Tally, source: Source, shown: Size, found: Int) -> u8 {
+  proved require tally.events > 0
+  claim result == if found == 0 { 0 } else { 1 }
+
+  print_lines(tally.summary(source))
+  if shown < found {
+    match source {
+      :older => print("Explained {shown} of them. For more, raise --show.")
+      :log => print("For more findings, raise --show.")
+    }
+  }
+
+  if found == 0 { return 0 }
 
   // The runtime only reports lost output if the exit code is 0.
   if Stdout.flush() is :failed(_) { Log.line("homes: couldn't write the whole report") }
