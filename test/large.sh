@@ -75,3 +75,10 @@ code=0
 timeout 30 "$PROGRAM" audit crowd log --show 200000 > out || code=$?
 test "$code" -eq 1
 test "$(grep -c ', misworded$' out)" -eq 200000
+
+# The same for a comparison, whose report finds a person's notices in the same way.
+sed 's/ - Oakfield$/ -5 Oakfield/' crowd > at-the-top
+code=0
+timeout 30 "$PROGRAM" compare at-the-top --fault strict --show 200000 > out || code=$?
+test "$code" -eq 1
+test "$(grep -c ': extra notice: ' out)" -eq 200000
