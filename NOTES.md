@@ -4,32 +4,28 @@
 1. I get at most one notice per change, however many of my searches match.
 2. I don't hear about a home that's relisted at the same price, even if I never heard of it before,
    so long as its addresses differ only in the ways that README.md says are matched. A withdrawn
-   listing's price is the same price until the home has a new one, which is when one of its listings
-   changes price, or it's listed at another price.
+   listing's price counts until the home has a new one: until one of its listings changes price, or
+   the home is listed at another price.
 3. Once I've been told about a home, I hear again only at a price below the lowest I was told. That
    lasts for good, even if the home is withdrawn or I drop the search.
 4. I never miss news about a home that fits one of my saved searches.
 5. I never hear about a home that fits none of my saved searches.
 6. The comparison never hides a missing or extra notice, and never makes one up.
-7. A history with one of the three slips that README.md says are refused is refused with a line's
-   number, and never ends in "The matchers agree".
+7. A history with one of the first three slips in README.md is refused with a line's number, and
+   never ends in "The matchers agree".
 8. Whatever `invent` prints is accepted as a history.
 9. An audit never hides a difference or makes one up, and counts each finding under exactly one
    cause.
 10. A knock-on always follows an earlier finding for the same person and home.
 11. What `notices` prints passes its history's audit, unless a name has control characters.
     Those include direction marks, U+2028 and U+2029.
-12. A rise that enters none of my ranges sends me nothing. Each range is judged alone, so one that
-    enters a range is news even if the home already fitted another. Its notice follows rule 3, and
-    its price counts as told.
+12. A rise that enters none of my ranges sends me nothing. A rise that enters one is news, even if
+    the home already fitted another. Its notice follows rule 3, and its price counts as told.
 13. With no fault planted, the two matchers agree.
 14. I'm never told that the matchers or a log agree when no event was checked.
 15. A street or an area always matches its own upper case, as Unicode gives it.
 
 ## Other rules
-- A cut is a price below that listing's own previous price.
-- Saving a search sends nothing about the homes that are already listed.
-- A home can have several listings at once. Each one after its first counts as a relisting.
 - An id can be used again once its search is dropped or its listing is withdrawn.
 - People's names and ids have to match exactly.
 - A bad history is refused whole, before anything else is printed. Its first malformed line is the
@@ -46,5 +42,4 @@
   tells nothing. Each of several notices at one event tells its own price.
 - An audit refuses two dashes before it reads anything. Then it refuses a bad or empty history, then
   a bad log, and last a `--from` that's past the last event.
-- If output can't be written, the command says so. Its exit code is still 1 if the matchers differ
-  or an audit has a finding.
+- If output can't be written, the command says so, unless a pipe was closed.

@@ -269,6 +269,13 @@ test "the slips that README.md warns of are read as it says" with scenarios {
     ("list L1 14 Elm St, Oakfield\nreprice L1 290000", "{first} 14\n"),
     ("list L1 300 000 14 Elm St, Oakfield", "{first} 300\n"),
     ("save s2 bo -320 000 Oak\nlist L1 320 1 Elm St, 000 Oak", "line 3: bo, new home at 320\n"),
+    (
+      "save s2 bo 5- 320k Oak\nlist L1 900000 1 Elm St, 320k Oak",
+      "line 3: bo, new home at 900000\n",
+    ),
+    ("list L1 300000 Flat 2, 14 Elm St\u{ff0c}Oakfield", ""),
+    ("{listing}reprice L1 290000", ""),
+    ("{listing}\u{2028}reprice L1 290000", ""),
     ("{listing}, OX1 2AB", ""),
     ("{listing} OX1 2AB", ""),
     ("{listing}\nreprice L1 29", "{first} 300000\nline 3: ann, price cut at 29\n"),
