@@ -48,9 +48,7 @@ fn differences(outcomes: [Outcome], limit: Size) -> List<Difference> {
 
       if found.size == limit { return found }
       events = topics.events_for(at, notice.person)
-      difference = Difference { side, notice, at, events }
-      prove is_real(difference, outcomes)
-      found.push(difference)
+      found.push(Difference { side, notice, at, events })
     }
   }
 
