@@ -166,3 +166,121 @@ test "a rise from 0 enters a range that starts at 1, and not one with no bottom"
     expect run_command("notices -", input: text) == CommandResult { stdout: expected }
   })
 }
+
+test "small rises that leave ranges, or stay inside them, send nothing" with scenarios {
+  text = """
+    save s1 ann 100000-100001 Oakfield
+    save s2 bo 100000-100002 Oakfield
+    save s3 cy 100000-100004 Oakfield
+    list L1 100000 14 Elm St, Oakfield
+    reprice L1 100001
+    reprice L1 100002
+    reprice L1 100003
+    reprice L1 100004
+    reprice L1 100005
+
+    """
+  expected = """
+    line 4: ann, new home at 100000
+    line 4: bo, new home at 100000
+    line 4: cy, new home at 100000
+
+    """
+  command = each("notices -", "notices - --older")
+  with_tool(() => {
+    expect run_command(command, input: text) == CommandResult { stdout: expected }
+  })
+}
+
+test "rises of 1 across a power of two enter each range at its bottom" with scenarios {
+  text = """
+    save s1 ann 131071-131072 Oakfield
+    save s2 bo 131072-131072 Oakfield
+    save s3 cy 131073-200000 Oakfield
+    save s4 dee 131070-262144 Oakfield
+    list L1 131069 14 Elm St, Oakfield
+    reprice L1 131070
+    reprice L1 131071
+    reprice L1 131072
+    reprice L1 131073
+    reprice L1 131074
+
+    """
+  expected = """
+    line 6: dee, price rise at 131070
+    line 7: ann, price rise at 131071
+    line 8: bo, price rise at 131072
+    line 9: cy, price rise at 131073
+
+    """
+  command = each("notices -", "notices - --older")
+  with_tool(() => {
+    expect run_command(command, input: text) == CommandResult { stdout: expected }
+  })
+}
+
+test "a small rise from just below a power of two jumps over that price" with scenarios {
+  text = """
+    list L1 131071 14 Elm St, Oakfield
+    save s1 ann 131071-140000 Oakfield
+    save s2 bo 131072-131072 Oakfield
+    save s3 cy 131072-140000 Oakfield
+    save s4 dee 131073- Oakfield
+    save s5 eli 131074- Oakfield
+    reprice L1 131073
+
+    """
+  expected = """
+    line 7: cy, price rise at 131073
+    line 7: dee, price rise at 131073
+
+    """
+  command = each("notices -", "notices - --older")
+  with_tool(() => {
+    expect run_command(command, input: text) == CommandResult { stdout: expected }
+  })
+}
+
+test "a small rise onto a power of two enters the ranges that start just below it" with scenarios {
+  text = """
+    list L1 131070 14 Elm St, Oakfield
+    save s1 ann 131071-140000 Oakfield
+    save s2 bo 131070-140000 Oakfield
+    save s3 cy 131071-131071 Oakfield
+    save s4 dee 131071-131072 Oakfield
+    reprice L1 131072
+
+    """
+  expected = """
+    line 6: ann, price rise at 131072
+    line 6: dee, price rise at 131072
+
+    """
+  command = each("notices -", "notices - --older")
+  with_tool(() => {
+    expect run_command(command, input: text) == CommandResult { stdout: expected }
+  })
+}
+
+test "small rises tell each person once, at the first of their ranges" with scenarios {
+  text = """
+    save s1 ann 250001-300000 Oakfield
+    save s2 ann 250002-260000 Oakfield
+    save s3 bo 250002- Oakfield
+    save s4 bo 250002-250003 Oakfield
+    list L1 250000 14 Elm St, Oakfield
+    reprice L1 250001
+    reprice L1 250002
+    reprice L1 250003
+
+    """
+  expected = """
+    line 6: ann, price rise at 250001
+    line 7: bo, price rise at 250002
+
+    """
+  command = each("notices -", "notices - --older")
+  with_tool(() => {
+    expect run_command(command, input: text) == CommandResult { stdout: expected }
+  })
+}
