@@ -1,3 +1,4 @@
+import sorted { SortedMap }
 import ./addresses { Home }
 
 fn search(id: Str, area: Str, low: Price, high: Price) -> Search {
@@ -63,4 +64,31 @@ test "a search that's removed leaves its twin" {
   index.add(Search { ..first, id: "twin" })
   index.remove(first)
   expect index.hunters(listed("oak", 5)) == ["ann"]
+}
+
+// Each width costs time at every offer, so this counts the lookups, which a clock is too rough for.
+fn hunters_by_one_lookup_a_shelf(index: Index, offer: Offer) -> List<Text> {
+  tested claim SortedMap.iter.calls.size <= index.shelves.size
+
+  index.hunters(offer)
+}
+
+test "a rise of 1 takes one lookup on each shelf" {
+  var index = Index.new()
+  for power in 0..20 {
+    index.add(search("{power}", "oak", 100_000, 100_000 + (1 << power)))
+  }
+
+  expect hunters_by_one_lookup_a_shelf(index, rise(100_000, 100_001)) == []
+  expect hunters_by_one_lookup_a_shelf(index, rise(99_999, 100_000)).size == 20
+}
+
+test "a price that's below every width takes one lookup on each shelf" {
+  var index = Index.new()
+  for power in 20..60 {
+    index.add(search("{power}", "oak", 100_000, 100_000 + (1 << power)))
+  }
+
+  expect hunters_by_one_lookup_a_shelf(index, listed("oak", 99_999)) == []
+  expect hunters_by_one_lookup_a_shelf(index, listed("oak", 100_000)).size == 40
 }
