@@ -3,6 +3,7 @@
 // For each power of two, prices are cut into bands of that width. A search is shelved at the first
 // width where it starts in one band and ends in the next. A price then fits just the searches that
 // start in its band and not above it, and those that end in its band and not below it.
+import sorted { SortedMap }
 import ./history { Price }
 import ./news { Offer }
 import ./price_order { PriceOrder }
@@ -106,6 +107,12 @@ pub fn Index.hunters(self, offer: Offer) -> List<Text> {
   people
 }
 
+// True if any range that the offer reaches has to start in the same band as its price.
+spec fn reaches_one_band(offer: Offer, width: Width) -> Bool {
+  lowest_start = if offer.rose_from is some(before) { before + 1 } else { 0 }
+  lowest_start >= offer.price / width * width
+}
+
 fn Index.hunters_at(self, width: Width, offer: Offer) -> List<Text> {
   claim every search: Search {
     if @holds(search) and width_for(search) == width and fits(search, offer) {
@@ -114,6 +121,9 @@ fn Index.hunters_at(self, width: Width, offer: Offer) -> List<Text> {
   }
 
   claim every person in result { @wants(person, offer) }
+
+  // Every offer pays for this at every width, so a needless lookup slows a whole history.
+  claim SortedMap.iter.calls.size <= if reaches_one_band(offer, width) { 1 } else { 4 }
 
   shelf = @shelves.get(Label { area: offer.home.area, width }) else return []
   band_start = offer.price / width * width
