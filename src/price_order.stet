@@ -96,6 +96,9 @@ pub fn Run.owners(self, offer: Offer) -> List<Text> {
 // True if it has no more searches than the other run has. It only counts as far as the smaller
 // number.
 pub fn Run.is_no_longer_than(self, other: Run) -> Bool {
+  // This is the usual case for a small rise, so it's answered without a lookup.
+  if @to < @from { return true }
+
   var others = other.order.by_price.iter().at_least(other.from).at_most(other.to), lead = 0
   for entry in @order.by_price.iter().at_least(@from).at_most(@to) {
     lead += entry.value.size

@@ -139,6 +139,9 @@ fn Index.hunters_at(self, width: Width, offer: Offer) -> List<Text> {
     return shelf.bottoms.between(before + 1, offer.price).owners(offer)
   }
 
+  // No range ends in the first band, since there's none before it to start in.
+  if band_start == 0 { return starting_here.owners(offer) }
+
   starting_here.owners(offer) + ending_here.owners(offer)
 }
 
