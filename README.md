@@ -230,6 +230,10 @@ output that can't be written.
 are proved to give a verdict only after they've checked at least one event. That an invented history
 has one is checked on every run.
 
+The index shelves an area's searches by the width of their ranges, as src/search_index.stet
+explains. It's proved to look up at most four runs of prices on a shelf, and at most one for a rise
+of 1. That doesn't limit how many searches it reads, or how long it takes.
+
 ## What's only tested
 - The Go code is only tested, and so is that the two matchers agree. They share the address
   matching, so a comparison can't show a mistake in it. Its own tests try every short form against
